@@ -1,0 +1,83 @@
+// A timing plan for the signals along one road, and what makes it legal. Times are whole seconds.
+
+pub data Phase {
+  green: Int,
+  // The pedestrian minimum. For a phase that has no crossing, it's the shortest green that's safe.
+  min_green: Int,
+  // The amber and all-red time that follows the green.
+  clearance: Int,
+}
+
+pub data Junction {
+  // When the first phase turns green, counted from the start of the common cycle.
+  offset: Int,
+  phases: List<Phase>,
+}
+
+pub data Plan {
+  cycle: Int,
+  // In the order that they're met along the road.
+  junctions: List<Junction>,
+}
+
+// Why a plan isn't legal. A case's number is the junction's index.
+pub type PlanProblem =
+  | no_junctions
+  | offset_outside_cycle(Int)
+  | missing_minimum(Int)
+  | green_below_minimum(Int)
+  | negative_clearance(Int)
+  | phases_miss_cycle(Int)
+
+PlanProblem is Shown {
+  fn text(self) -> Text {
+    match self {
+      :no_junctions => "the plan has no junctions"
+      :offset_outside_cycle(at) => "junctions[{at}] has an offset that's outside the cycle"
+      :missing_minimum(at) => "junctions[{at}] has a minimum green of less than a second"
+      :green_below_minimum(at) => "junctions[{at}] has a green that's shorter than its minimum"
+      :negative_clearance(at) => "junctions[{at}] has a negative clearance time"
+      :phases_miss_cycle(at) => "the phases of junctions[{at}] don't add up to the cycle"
+    }
+  }
+}
+
+pub spec fn is_legal_junction(junction: Junction, cycle: Int) -> Bool {
+  0 <= junction.offset < cycle
+    and junction.phases.sum(phase => phase.green + phase.clearance) == cycle
+    and every phase in junction.phases {
+      1 <= phase.min_green <= phase.green and phase.clearance >= 0
+    }
+}
+
+pub spec fn is_legal(plan: Plan) -> Bool {
+  plan.junctions.size > 0
+    and every junction in plan.junctions { is_legal_junction(junction, plan.cycle) }
+}
+
+// Fails unless the plan is legal.
+pub fn Plan.check(self) fails PlanProblem {
+  claim succeeds == is_legal(self)
+
+  if @junctions.is_empty() { fail :no_junctions }
+  for at, junction in @junctions { check_junction(junction, @cycle, at) }
+}
+
+fn check_junction(junction: Junction, cycle: Int, at: Int) fails PlanProblem {
+  claim succeeds == is_legal_junction(junction, cycle)
+
+  if not 0 <= junction.offset < cycle { fail :offset_outside_cycle(at) }
+
+  var total: i128 = 0
+  for done, phase in junction.phases {
+    invariant total == junction.phases[..done].sum(each => each.green + each.clearance)
+
+    // C leaves a forgotten field at zero, and tuning could then take a phase's whole green away.
+    if phase.min_green < 1 { fail :missing_minimum(at) }
+    if phase.green < phase.min_green { fail :green_below_minimum(at) }
+    if phase.clearance < 0 { fail :negative_clearance(at) }
+    total += i128(phase.green) + phase.clearance
+  }
+
+  if total != cycle { fail :phases_miss_cycle(at) }
+}
