@@ -81,3 +81,22 @@ fn check_junction(junction: Junction, cycle: Int, at: Int) fails PlanProblem {
 
   if total != cycle { fail :phases_miss_cycle(at) }
 }
+
+// Says that `junction` is legal, and has the phases, minimums and clearances of `existing`.
+pub spec fn is_safe_junction(junction: Junction, existing: Junction, cycle: Int) -> Bool {
+  is_legal_junction(junction, cycle)
+    and junction.phases.size == existing.phases.size
+    and every at, phase in junction.phases {
+      phase.min_green == existing.phases[at].min_green
+        and phase.clearance == existing.phases[at].clearance
+    }
+}
+
+// Says that `plan` is legal, and differs from `existing` only in its greens and offsets.
+pub spec fn is_safe_retiming(plan: Plan, existing: Plan) -> Bool {
+  plan.cycle == existing.cycle
+    and plan.junctions.size == existing.junctions.size
+    and every at, junction in plan.junctions {
+      is_safe_junction(junction, existing.junctions[at], existing.cycle)
+    }
+}

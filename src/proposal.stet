@@ -1,0 +1,101 @@
+// The timings that the search would like to try, and their repair into a legal plan.
+
+must not panic
+
+import ./plan {
+  Junction, Phase, Plan, is_legal, is_legal_junction, is_safe_junction, is_safe_retiming,
+}
+
+// A junction's times in seconds, which needn't be whole or legal. The offset isn't wrapped into the
+// cycle until it's repaired, so that offsets on either side of the cycle's end can be averaged.
+pub data Timing { offset: F64, greens: List<F64> }
+
+// Says that a proposal has a timing for each junction, and a green for each phase.
+pub spec fn fits(proposal: [Timing], plan: Plan) -> Bool {
+  proposal.size == plan.junctions.size
+    and every at, timing in proposal { timing.greens.size == plan.junctions[at].phases.size }
+}
+
+pub fn timings_of(plan: Plan) -> List<Timing> {
+  claim fits(result, plan)
+
+  plan.junctions.map(junction => Timing {
+    offset: F64(junction.offset),
+    greens: junction.phases.map(phase => F64(phase.green)),
+  })
+}
+
+// Returns a legal plan that's close to the proposal, with the rules of the existing plan.
+pub fn repair(proposal: [Timing], existing: Plan) -> Plan {
+  proved require is_legal(existing) and fits(proposal, existing)
+  claim is_safe_retiming(result, existing)
+
+  junctions = List.filled_by(proposal.size, at => {
+    repair_junction(proposal[at], existing.junctions[at], existing.cycle)
+  })
+
+  Plan { cycle: existing.cycle, junctions }
+}
+
+fn repair_junction(timing: Timing, existing: Junction, cycle: Int) -> Junction {
+  proved require is_legal_junction(existing, cycle) and timing.greens.size == existing.phases.size
+  claim is_safe_junction(result, existing, cycle)
+
+  // An offset is circular, so one that rounds to the cycle's end is zero.
+  offset = timing.offset.round().floor_mod(F64(cycle)).to_int_clamped(0, cycle - 1)
+  greens = balanced_greens(timing.greens, existing.phases)
+  Junction { offset, phases: whole_phases(greens, existing.phases, cycle) }
+}
+
+// Returns the nearest greens that meet their minimums and fill the cycle. They all move by the same
+// amount, apart from those that stop at their minimums.
+pub fn balanced_greens(greens: [F64], phases: [Phase]) -> List<F64> {
+  proved require greens.size == phases.size
+  claim result.size == phases.size
+
+  var spare = 0.0
+  for phase in phases { spare += F64(phase.green) - F64(phase.min_green) }
+
+  // The cut is the least that lets every set of phases fit in the spare time, and the sets that
+  // decide it are those that ask for the most.
+  extras = List.filled_by(phases.size, at => greens[at] - F64(phases[at].min_green))
+  var cut = -F64.infinity(), asked = 0.0
+  for rank, extra in extras.sorted_by(each => -each) {
+    asked += extra
+    cut = max(cut, (asked - spare) / F64(rank + 1))
+  }
+
+  List.filled_by(phases.size, at => max(greens[at] - cut, F64(phases[at].min_green)))
+}
+
+// Rounds the moments when phases change, and not their lengths, so that the errors don't add up.
+fn whole_phases(greens: [F64], existing: [Phase], cycle: Int) -> List<Phase> {
+  proved require greens.size == existing.size and existing.size > 0
+  proved require existing.sum(phase => phase.green + phase.clearance) == cycle
+  proved require every phase in existing {
+    1 <= phase.min_green <= phase.green and phase.clearance >= 0
+  }
+
+  claim result.size == existing.size
+  claim result.sum(phase => phase.green + phase.clearance) == cycle
+  claim every at, phase in result {
+    phase.green >= phase.min_green
+      and phase.min_green == existing[at].min_green
+      and phase.clearance == existing[at].clearance
+  }
+
+  spare = Int(existing.sum(phase => i128(phase.green) - phase.min_green))
+  var phases = List<Phase>(), wanted = 0.0, given = 0
+  for at, phase in existing {
+    invariant phases.sum(each => each.green + each.clearance)
+      == existing[..at].sum(each => each.min_green + each.clearance) + given
+    invariant 0 <= given <= spare and if at == existing.size { given == spare }
+
+    wanted += greens[at] - F64(phase.min_green)
+    due = if at == existing.size - 1 { spare } else { wanted.round().to_int_clamped(given, spare) }
+    phases.push(Phase { ..phase, green: phase.min_green + (due - given) })
+    given = due
+  }
+
+  phases
+}

@@ -1,0 +1,59 @@
+import ./samples { junction, two_junctions }
+
+// Repairs a proposal for a junction that has 75 seconds of green in a cycle of 90.
+fn repaired(offset: F64, greens: [F64]) -> Junction {
+  existing = Plan { cycle: 90, junctions: [junction(0, [25, 25, 25])] }
+  repair([Timing { offset, greens }], existing).junctions[0]
+}
+
+fn repaired_greens(greens: [F64]) -> List<Int> {
+  repaired(0.0, greens).phases.map(phase => phase.green)
+}
+
+fn repaired_offset(offset: F64) -> Int { repaired(offset, [25.0, 25.0, 25.0]).offset }
+
+test "a legal plan is left as it is" {
+  expect repair(timings_of(two_junctions()), two_junctions()) == two_junctions()
+}
+
+test "an offset goes round the cycle, in either direction" {
+  expect repaired_offset(93.2) == 3
+  expect repaired_offset(-2.0) == 88
+  expect repaired_offset(-181.0) == 89
+  expect repaired_offset(89.4) == 89
+  expect repaired_offset(each(89.6, 90.0, -0.4)) == 0
+}
+
+test "too much or too little green is shared equally" {
+  expect repaired_greens([44.0, 24.0, 19.0]) == [40, 20, 15]
+  expect repaired_greens([30.0, 10.0, 5.0]) == [40, 20, 15]
+}
+
+test "the other phases pay for one that's raised to its minimum" {
+  expect repaired_greens([42.0, 31.0, 2.0]) == [38, 27, 10]
+  expect repaired_greens([-50.0, 500.0, 11.0]) == [10, 55, 10]
+}
+
+test "rounding neither adds nor loses a second" {
+  expect repaired_greens([24.6, 24.6, 25.8]) == [25, 24, 26]
+}
+
+test "a junction with no spare time keeps its greens" {
+  existing = Plan { cycle: 30, junctions: [junction(0, [10, 10])] }
+  expect repair([Timing { offset: 0.0, greens: [19.0, 1.0] }], existing) == existing
+}
+
+test "any numbers at all are repaired into a legal plan" (offset: F64, greens: [F64; 3]) {
+  Plan { cycle: 90, junctions: [repaired(offset, greens)] }.check()
+}
+
+test "no second could be moved to bring the greens much nearer" (tenths: [i16; 3]) {
+  wanted = tenths.map(each => F64(each) / 10.0)
+  greens = repaired_greens(wanted)
+  for giver in 0..3 {
+    for taker in 0..3 {
+      if greens[giver] == 10 { continue }
+      expect (F64(greens[giver]) - wanted[giver]) - (F64(greens[taker]) - wanted[taker]) < 2.0
+    }
+  }
+}
