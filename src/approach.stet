@@ -1,0 +1,54 @@
+// The roads that lead into the junctions, whose delays the simulator reports.
+
+must not panic
+
+import ./trial { max_delay_seconds }
+
+pub type Road =
+  | main
+  // A side road, with the longest average delay that it may be given, in whole seconds.
+  | side(Int)
+
+pub data Approach {
+  road: Road,
+  // This weights the approach's delay in the overall delay.
+  vehicles_per_hour: Int,
+}
+
+// This is far more than any road carries, and keeps the weighted sums of delays in range.
+pub const max_vehicles_per_hour = 1_000_000
+
+// Why the approaches can't be used. A case's number is the approach's index.
+pub type ApproachProblem = no_traffic | impossible_traffic(Int) | impossible_limit(Int)
+
+ApproachProblem is Shown {
+  fn text(self) -> Text {
+    match self {
+      :no_traffic => "no approach has any traffic"
+      :impossible_traffic(at) =>
+        "approaches[{at}] has to have from 0 to {max_vehicles_per_hour} vehicles an hour"
+      :impossible_limit(at) =>
+        "approaches[{at}] has to have a delay limit from 1 to {max_delay_seconds} seconds"
+    }
+  }
+}
+
+pub spec fn are_usable(approaches: [Approach]) -> Bool {
+  (any approach in approaches { approach.vehicles_per_hour > 0 }) and every approach in approaches {
+    0 <= approach.vehicles_per_hour <= max_vehicles_per_hour
+      and if approach.road is :side(limit) { 1 <= limit <= max_delay_seconds }
+  }
+}
+
+pub fn check_approaches(approaches: [Approach]) fails ApproachProblem {
+  claim succeeds == are_usable(approaches)
+
+  for at, approach in approaches {
+    if not 0 <= approach.vehicles_per_hour <= max_vehicles_per_hour { fail :impossible_traffic(at) }
+    if approach.road is :side(limit) and not 1 <= limit <= max_delay_seconds {
+      fail :impossible_limit(at)
+    }
+  }
+
+  if approaches.all(approach => approach.vehicles_per_hour == 0) { fail :no_traffic }
+}
