@@ -2,7 +2,7 @@
 
 must not panic
 
-import ./trial { max_delay_seconds }
+import ./trial { Milliseconds, max_delay_seconds }
 
 pub type Road =
   | main
@@ -51,4 +51,34 @@ pub fn check_approaches(approaches: [Approach]) fails ApproachProblem {
   }
 
   if approaches.all(approach => approach.vehicles_per_hour == 0) { fail :no_traffic }
+}
+
+// The delays on the first `count` approaches, each multiplied by its traffic.
+pub spec fn weighted_delay(approaches: [Approach], delays: [Milliseconds], count: Int) -> Int {
+  range_list(0, count).sum(at => {
+    (approaches.get(at)?.vehicles_per_hour else 0) * (delays.get(at) else 0)
+  })
+}
+
+// Returns the delay of the average vehicle in one run, in seconds.
+pub fn overall_delay(approaches: [Approach], delays: [Milliseconds]) -> F64 {
+  proved require are_usable(approaches) and delays.size == approaches.size
+
+  vehicles = approaches.sum(approach => F64(approach.vehicles_per_hour))
+  F64(vehicle_delay(approaches, delays)) / vehicles / 1000.0
+}
+
+pub fn vehicle_delay(approaches: [Approach], delays: [Milliseconds]) -> i128 {
+  proved require are_usable(approaches) and delays.size == approaches.size
+  claim result == weighted_delay(approaches, delays, approaches.size)
+  claim 0 <= result <= 1 << 98
+
+  var total: i128 = 0
+  for at, approach in approaches {
+    invariant total == weighted_delay(approaches, delays, at) and 0 <= total <= at * (1 << 50)
+
+    total += approach.vehicles_per_hour * delays[at]
+  }
+
+  total
 }

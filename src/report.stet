@@ -3,7 +3,7 @@
 
 must not panic
 
-import ./approach { Approach, are_usable }
+import ./approach { Approach, are_usable, overall_delay, vehicle_delay, weighted_delay }
 import ./statistics { margin_of_error, mean }
 import ./trial { Milliseconds, Trial, covers }
 
@@ -40,13 +40,6 @@ pub data Report {
   overall: Change,
   // In the order that the approaches were given.
   approaches: List<ApproachReport>,
-}
-
-// The delays on the first `count` approaches, each multiplied by its traffic.
-spec fn weighted_delay(approaches: [Approach], delays: [Milliseconds], count: Int) -> Int {
-  range_list(0, count).sum(at => {
-    (approaches.get(at)?.vehicles_per_hour else 0) * (delays.get(at) else 0)
-  })
 }
 
 // How much less all vehicles waited under the challenger, over all the trials.
@@ -122,14 +115,6 @@ fn is_clearly_within(trials: [Trial], at: Size, limit: Int) -> Bool {
   headroom >= 0 and F64(headroom) >= margin * F64(trials.size)
 }
 
-// Returns the delay of the average vehicle in one run, in seconds.
-pub fn overall_delay(approaches: [Approach], delays: [Milliseconds]) -> F64 {
-  proved require are_usable(approaches) and delays.size == approaches.size
-
-  vehicles = approaches.sum(approach => F64(approach.vehicles_per_hour))
-  F64(vehicle_delay(approaches, delays)) / vehicles / 1000.0
-}
-
 fn total_saving(approaches: [Approach], trials: [Trial]) -> i128 {
   proved require are_usable(approaches) and are_complete(trials, approaches)
   claim result == saving(approaches, trials)
@@ -140,21 +125,6 @@ fn total_saving(approaches: [Approach], trials: [Trial]) -> i128 {
     invariant -done * (1 << 98) <= total <= done * (1 << 98)
 
     total += vehicle_delay(approaches, trial.baseline) - vehicle_delay(approaches, trial.candidate)
-  }
-
-  total
-}
-
-fn vehicle_delay(approaches: [Approach], delays: [Milliseconds]) -> i128 {
-  proved require are_usable(approaches) and delays.size == approaches.size
-  claim result == weighted_delay(approaches, delays, approaches.size)
-  claim 0 <= result <= 1 << 98
-
-  var total: i128 = 0
-  for at, approach in approaches {
-    invariant total == weighted_delay(approaches, delays, at) and 0 <= total <= at * (1 << 50)
-
-    total += approach.vehicles_per_hour * delays[at]
   }
 
   total
