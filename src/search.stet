@@ -1,0 +1,131 @@
+// Searches by simultaneous perturbation (SPSA). Each round nudges every green and offset at once,
+// runs that plan and its mirror image on one seed, and steps toward the one that did better. So a
+// round takes two runs, however many timings there are.
+
+must not panic
+
+import random
+import ./approach { Approach, are_usable }
+import ./plan { Plan, is_legal, is_safe_retiming }
+import ./proposal { Timing, balanced_greens, fits, repair, timings_of }
+import ./score { Scorer }
+import ./trial { RunProblem, Simulator, run_trial }
+
+// The first round's nudges, as shares of the cycle. They shrink to half of this by the last round.
+const green_nudge = 0.04
+const offset_nudge = 0.1
+
+// How many rounds the typical difference in score is averaged over.
+const memory_rounds = 10
+
+// Returns a challenger. Round `n` uses the seed `first_seed + n`.
+pub fn search(existing: Plan, approaches: [Approach], rounds: Size, first_seed: Int) -> Plan
+    fails RunProblem {
+  proved require is_legal(existing) and are_usable(approaches)
+  proved require first_seed + rounds <= Int.max_value()
+  claim before Simulator.run(plan, seed) {
+    is_safe_retiming(plan, existing) and first_seed <= seed < first_seed + rounds
+  }
+
+  claim if succeeds { is_safe_retiming(result, existing) }
+
+  var rng = random.new(first_seed), scorer = Scorer.new(approaches, existing.junctions.size)
+  var center = timings_of(existing), average = timings_of(existing), mean_square = 0.0
+  first_averaged = rounds - rounds.ceil_div(4)
+  for round in 0..rounds {
+    invariant fits(center, existing) and fits(average, existing) and scorer.approaches == approaches
+
+    progress = F64(round) / F64(rounds)
+    nudge = random_nudge(edit rng, existing, 1.0 - 0.5 * progress)
+    behind = moved(center, nudge, -1.0, existing)
+    ahead = moved(center, nudge, 1.0, existing)
+    trial = run_trial(
+      repair(behind, existing),
+      repair(ahead, existing),
+      first_seed + round,
+      approaches.size,
+    )
+    gain = scorer.score(trial.baseline) - scorer.score(trial.candidate)
+    scorer.update_prices(trial)
+
+    // Dividing by the typical gain makes the steps the same for a quiet road as for a jammed one.
+    // This round's gain is counted first, so a freak run can only cause a few steps' worth of harm.
+    mean_square += (gain * gain - mean_square) / F64(min(round + 1, memory_rounds))
+    if mean_square > 0.0 {
+      // The direction is taken after balancing, which undoes any nudge below a minimum.
+      step = step_size(existing, progress) * gain / mean_square.sqrt()
+      center = moved(center, difference(ahead, behind, existing), step, existing)
+    }
+
+    // The center never stops jittering, so the challenger is its average over the last quarter.
+    if round >= first_averaged {
+      weight = 1.0 / F64(round - first_averaged + 1)
+      average = moved(average, difference(center, average, existing), weight, existing)
+    }
+  }
+
+  repair(average, existing)
+}
+
+// The more timings there are, the less one round says about each, so the shorter its step is.
+fn step_size(existing: Plan, progress: F64) -> F64 {
+  phase_count = existing.junctions.sum(junction => F64(junction.phases.size))
+  (1.0 - 0.8 * progress) / phase_count.sqrt()
+}
+
+fn random_nudge(edit rng: random.Rng, existing: Plan, scale: F64) -> List<Timing> {
+  claim fits(result, existing)
+
+  // A nudge of under a second could be rounded away.
+  green_size = max(green_nudge * F64(existing.cycle) * scale, 1.0)
+  offset_size = max(offset_nudge * F64(existing.cycle) * scale, 1.0)
+
+  // A platoon's delay depends on the lag from one junction to the next, so it's the lags that are
+  // nudged, and each offset carries the later ones with it. The first is the reference.
+  var nudge = List<Timing>(), offset = 0.0
+  for junction in existing.junctions {
+    // Half of the greens grow and half shrink, since the cycle would cancel a nudge to all alike.
+    size = random_sign(edit rng) * green_size
+    var greens = List.filled_by(junction.phases.size, at => if at % 2 == 0 { size } else { -size })
+    rng.shuffle(edit greens)
+    nudge.push(Timing { offset, greens })
+    offset += random_sign(edit rng) * offset_size
+  }
+
+  nudge
+}
+
+fn random_sign(edit rng: random.Rng) -> F64 {
+  if rng.chance(0.5) { 1.0 } else { -1.0 }
+}
+
+// Returns `start + factor * direction`, with its greens balanced to fill the cycle.
+fn moved(start: [Timing], direction: [Timing], factor: F64, existing: Plan) -> List<Timing> {
+  proved require fits(start, existing) and fits(direction, existing)
+  claim fits(result, existing)
+
+  List.filled_by(start.size, at => {
+    timing = sum(start[at], direction[at], factor)
+    Timing { ..timing, greens: balanced_greens(timing.greens, existing.junctions[at].phases) }
+  })
+}
+
+fn difference(left: [Timing], right: [Timing], existing: Plan) -> List<Timing> {
+  proved require fits(left, existing) and fits(right, existing)
+  claim fits(result, existing)
+
+  List.filled_by(existing.junctions.size, at => sum(left[at], right[at], -1.0))
+}
+
+fn sum(start: Timing, direction: Timing, factor: F64) -> Timing {
+  proved require start.greens.size == direction.greens.size
+  claim result.greens.size == start.greens.size
+
+  Timing {
+    offset: start.offset + factor * direction.offset,
+    greens: List.filled_by(
+      start.greens.size,
+      at => start.greens[at] + factor * direction.greens[at],
+    ),
+  }
+}
