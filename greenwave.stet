@@ -3,7 +3,155 @@
 
 must not panic
 
-import ./src/plan { Plan, PlanProblem }
+import ./src/approach { Approach, ApproachProblem, are_usable, check_approaches }
+import ./src/plan { Plan, PlanProblem, is_legal, is_safe_retiming }
+import ./src/report { Report, judge, keeps_limits, max_trials, saving }
+import ./src/search { search }
+import ./src/trial { RunProblem, Simulator, Trial, covers, run_trial, was_run }
 
-// Fails unless the plan is legal.
-export fn check(plan: Plan) fails PlanProblem { plan.check() }
+// Plans are only ever run in pairs, on one seed.
+claim never uses Simulator except [run_trial]
+
+// Tuning uses `rounds + confirmation_seeds` consecutive seeds, and runs the simulator twice on
+// each.
+pub data Options {
+  // The length of the search.
+  rounds: Int = 200,
+  // How many fresh seeds the challenger and the existing plan are compared on.
+  confirmation_seeds: Int = 30,
+  // To tune again on unused seeds, pass the last outcome's `next_seed`.
+  first_seed: Int = 1,
+}
+
+export fn default_options() -> Options { Options {} }
+
+pub data Outcome {
+  // The plan to use, which is the challenger if it was adopted, and otherwise the existing plan.
+  plan: Plan,
+  challenger: Plan,
+  // How the challenger did against the existing plan, whether or not it was adopted.
+  report: Report,
+  // The runs behind the report, in milliseconds. The baseline is the existing plan.
+  trials: List<Trial>,
+  // The first seed that wasn't used.
+  next_seed: Int,
+}
+
+pub type Problem =
+  | plan(PlanProblem)
+  | approaches(ApproachProblem)
+  | no_rounds
+  | bad_confirmation_count
+  | seeds_overflow
+  | run(RunProblem)
+
+export fn Problem.message(self) -> Text {
+  match self {
+    :plan(problem) => "{problem}"
+    :approaches(problem) => "{problem}"
+    :no_rounds => "the search needs at least one round"
+    :bad_confirmation_count => "confirmation_seeds has to be from 2 to {max_trials}"
+    :seeds_overflow => "there aren't enough seeds after first_seed"
+    :run(problem) => "{problem}"
+  }
+}
+
+spec fn are_valid(options: Options) -> Bool {
+  options.rounds >= 1
+    and 2 <= options.confirmation_seeds <= max_trials
+    and options.first_seed + options.rounds + options.confirmation_seeds <= Int.max_value()
+}
+
+// Searches for a better plan than the existing one, and then compares the two on fresh seeds.
+export fn tune(existing: Plan, approaches: [Approach], options: Options) -> Outcome fails Problem {
+  // Every plan that's tested or returned is safe.
+  claim before Simulator.run(plan, _) { is_legal(plan) and is_safe_retiming(plan, existing) }
+  claim if succeeds { is_safe_retiming(result.plan, existing) }
+  claim if succeeds { is_safe_retiming(result.challenger, existing) }
+
+  // The trials are what the simulator reported for the two plans, on seeds that were still unused.
+  spec boundary = options.first_seed + options.rounds
+
+  claim if succeeds {
+    confirm(existing, result.challenger, boundary) returned result.trials
+  }
+
+  claim before confirm(fresh_seed: fresh) {
+    every Simulator.run(_, used) returned _ { used < fresh }
+  }
+
+  claim if succeeds { result.trials.size == options.confirmation_seeds }
+  claim if succeeds {
+    every Simulator.run(_, used) returned _ { options.first_seed <= used < result.next_seed }
+  }
+
+  // The plan only changes if it won those trials, within the side roads' limits.
+  claim if succeeds {
+    result.plan == if result.report.verdict is :adopted { result.challenger } else { existing }
+  }
+
+  claim if succeeds and result.plan != existing {
+    saving(approaches, result.trials) > 0 and keeps_limits(approaches, result.trials)
+  }
+
+  // Bad input is refused before any run, and good input is never refused.
+  spec is_good_input = is_legal(existing) and are_usable(approaches) and are_valid(options)
+  claim if is_good_input { succeeds or fails :run(_) } else { fails and Simulator.run never called }
+
+  existing.check() catch problem { fail :plan(problem) }
+  check_approaches(approaches) catch problem { fail :approaches(problem) }
+  options.check()
+
+  fresh_seed = options.first_seed + options.rounds
+  challenger = search(existing, approaches, options.rounds, options.first_seed) catch problem {
+    fail :run(problem)
+  }
+
+  count = options.confirmation_seeds
+  trials = confirm(existing, challenger, fresh_seed, count, approaches.size) catch problem {
+    fail :run(problem)
+  }
+
+  // A simulator that isn't quite repeatable could otherwise have a plan beat itself.
+  var report = judge(approaches, trials)
+  if challenger == existing { report.verdict = :same_plan }
+
+  plan = if report.verdict is :adopted { challenger } else { existing }
+  Outcome { plan, challenger, report, trials, next_seed: fresh_seed + count }
+}
+
+fn Options.check(self) fails Problem {
+  claim succeeds == are_valid(self)
+
+  if @rounds < 1 { fail :no_rounds }
+
+  // One seed would give no margin of error.
+  if not 2 <= @confirmation_seeds <= max_trials { fail :bad_confirmation_count }
+  if i128(@first_seed) + @rounds + @confirmation_seeds > Int.max_value() { fail :seeds_overflow }
+}
+
+fn confirm(
+  existing: Plan,
+  challenger: Plan,
+  fresh_seed: Int,
+  count: Size,
+  approach_count: Size,
+) -> List<Trial> fails RunProblem {
+  proved require fresh_seed + count <= Int.max_value()
+  claim every Simulator.run(_, seed) returned _ { fresh_seed <= seed < fresh_seed + count }
+  claim if succeeds { result.size == count }
+  claim if succeeds {
+    every at, trial in result {
+      trial.seed == fresh_seed + at
+        and covers(trial, approach_count)
+        and was_run(trial, existing, challenger)
+    }
+  }
+
+  var trials = List<Trial>()
+  for seed in fresh_seed..fresh_seed + count {
+    trials.push(run_trial(existing, challenger, seed, approach_count))
+  }
+
+  trials
+}

@@ -33,6 +33,8 @@ pub type Verdict =
   | over_limit
   // The overall gain was no more than its margin.
   | no_clear_gain
+  // The search ended on the existing plan.
+  | same_plan
 
 pub data Report {
   verdict: Verdict,

@@ -19,14 +19,12 @@ const offset_nudge = 0.1
 const memory_rounds = 10
 
 // Returns a challenger. Round `n` uses the seed `first_seed + n`.
-pub fn search(existing: Plan, approaches: [Approach], rounds: Size, first_seed: Int) -> Plan
+pub fn search(existing: Plan, approaches: [Approach], rounds: Int, first_seed: Int) -> Plan
     fails RunProblem {
   proved require is_legal(existing) and are_usable(approaches)
-  proved require first_seed + rounds <= Int.max_value()
-  claim before Simulator.run(plan, seed) {
-    is_safe_retiming(plan, existing) and first_seed <= seed < first_seed + rounds
-  }
-
+  proved require rounds >= 1 and first_seed + rounds <= Int.max_value()
+  claim before Simulator.run(plan, _) { is_safe_retiming(plan, existing) }
+  claim every Simulator.run(_, used) returned _ { first_seed <= used < first_seed + rounds }
   claim if succeeds { is_safe_retiming(result, existing) }
 
   var rng = random.new(first_seed), scorer = Scorer.new(approaches, existing.junctions.size)
@@ -34,17 +32,14 @@ pub fn search(existing: Plan, approaches: [Approach], rounds: Size, first_seed: 
   first_averaged = rounds - rounds.ceil_div(4)
   for round in 0..rounds {
     invariant fits(center, existing) and fits(average, existing) and scorer.approaches == approaches
+    invariant every Simulator.run(_, used) returned _ { first_seed <= used < first_seed + rounds }
 
     progress = F64(round) / F64(rounds)
     nudge = random_nudge(edit rng, existing, 1.0 - 0.5 * progress)
     behind = moved(center, nudge, -1.0, existing)
     ahead = moved(center, nudge, 1.0, existing)
-    trial = run_trial(
-      repair(behind, existing),
-      repair(ahead, existing),
-      first_seed + round,
-      approaches.size,
-    )
+    seed = first_seed + round
+    trial = run_trial(repair(behind, existing), repair(ahead, existing), seed, approaches.size)
     gain = scorer.score(trial.baseline) - scorer.score(trial.candidate)
     scorer.update_prices(trial)
 

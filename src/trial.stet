@@ -64,6 +64,7 @@ pub fn run_trial(baseline: Plan, candidate: Plan, seed: Int, approach_count: Siz
     used == seed and (plan == baseline or plan == candidate)
   }
 
+  claim every Simulator.run(_, used) returned _ { used == seed }
   claim if succeeds { result.seed == seed and covers(result, approach_count) }
   claim if succeeds { was_run(result, baseline, candidate) }
 

@@ -1,0 +1,108 @@
+import ./src/samples { FakeRoad, approaches_of, even_plan, junction }
+import ./src/trial { Reply }
+
+const short = Options { rounds: 40, confirmation_seeds: 10, first_seed: 100 }
+
+test "a poor plan is replaced, and the main road gains what the side roads lose and more"
+    with Simulator = FakeRoad {} {
+  existing = even_plan([0, 75, 60])
+  outcome = tune(existing, approaches_of(existing, 1000), Options {})
+
+  expect outcome.report.verdict == :adopted
+  expect outcome.plan == outcome.challenger and outcome.plan != existing
+  expect outcome.report.overall.gain > 6.0
+  for at, approach in outcome.report.approaches {
+    expect (approach.delay.gain > 0.0) == (at % 2 == 0)
+  }
+}
+
+test "the best plan is kept" with Simulator = FakeRoad {} {
+  best = Plan { cycle: 90, junctions: [junction(0, [50, 30]), junction(30, [50, 30])] }
+  outcome = tune(best, approaches_of(best, 1000), Options { ..short, first_seed: each(0..10) * 50 })
+  expect outcome.plan == best and outcome.report.verdict != :adopted
+}
+
+test "a limit that can't be met keeps the existing plan"
+    with Simulator = FakeRoad { seed_noise: 0.0 } {
+  existing = even_plan([0, 75])
+  outcome = tune(existing, approaches_of(existing, 2), short)
+  expect outcome.report.verdict == :over_limit
+  expect outcome.plan == existing and outcome.challenger != existing
+}
+
+// Rewards a long first green on seeds before `turning_seed`, and punishes it from then on.
+type Fickle { turning_seed: Int }
+
+Fickle is Simulator {
+  fn run(self, plan: Plan, seed: Int) -> Reply {
+    green = F64(plan.junctions[0].phases[0].green)
+    :delays([if seed < @turning_seed { 100.0 - green } else { green }, 1.0])
+  }
+}
+
+test "a gain on the search's own seeds counts for nothing"
+    with Simulator = Fickle { turning_seed: 140 } {
+  existing = even_plan([0])
+  outcome = tune(existing, approaches_of(existing, 1000), short)
+
+  expect outcome.challenger.junctions[0].phases[0].green == 70
+  expect outcome.report.verdict == :no_clear_gain and outcome.plan == existing
+  expect outcome.report.approaches[0].delay.gain == -30.0
+}
+
+test "a plan can't beat itself" {
+  existing = Plan { cycle: 30, junctions: [junction(0, [10, 10])] }
+  for _ in 0..50 {
+    Simulator.run.answer_next(:delays([9.0, 9.0]))
+    Simulator.run.answer_next(:delays([1.0, 1.0]))
+  }
+
+  expect tune(existing, approaches_of(existing, 1000), short).report.verdict == :same_plan
+}
+
+test "each seed is run twice, and the last ones compare the existing plan with the challenger"
+    with Simulator = FakeRoad {} {
+  existing = even_plan([0, 75])
+  outcome = tune(existing, approaches_of(existing, 1000), short)
+
+  calls = Simulator.run.calls
+  expect calls.map(call => call.args.seed) == List.filled_by(100, at => 100 + at / 2)
+  expect outcome.trials.map(trial => trial.seed) == List.filled_by(10, at => 140 + at)
+  expect outcome.next_seed == 150
+  for at in 80..100 {
+    expect calls[at].args.plan == if at % 2 == 0 { existing } else { outcome.challenger }
+  }
+}
+
+test "the simulator can stop the search or the confirmation" {
+  good_runs = each(0, 79, 80, 99)
+  for _ in 0..good_runs { Simulator.run.answer_next(:delays([1.0, 1.0])) }
+  Simulator.run.answer_next(:stop)
+
+  existing = even_plan([0])
+  seed = 100 + good_runs / 2
+  expect tune(existing, approaches_of(existing, 1000), short) fails :run(:stopped(seed))
+  expect Simulator.run.calls.size == good_runs + 1
+}
+
+fn refusal(existing: Plan, side_limit: Int, options: Options) -> Text {
+  _ = tune(existing, approaches_of(existing, side_limit), options) catch problem {
+    return problem.message()
+  }
+
+  "accepted"
+}
+
+test "bad input is explained, and nothing is run" {
+  good = even_plan([0])
+  expect refusal(even_plan([0, 90]), 60, short)
+    == "junctions[1] has an offset that's outside the cycle"
+  expect refusal(good, 0, short)
+    == "approaches[1] has to have a delay limit from 1 to 1000000 seconds"
+  expect refusal(good, 60, Options { rounds: 0 }) == "the search needs at least one round"
+  expect refusal(good, 60, Options { confirmation_seeds: each(1, 1_000_001) })
+    == "confirmation_seeds has to be from 2 to 1000000"
+  expect refusal(good, 60, Options { first_seed: Int.max_value() - 229 })
+    == "there aren't enough seeds after first_seed"
+  expect Simulator.run never called
+}
