@@ -1,3 +1,5 @@
+import random
+import ./src/plan { Junction, Phase }
 import ./src/samples { FakeRoad, approaches_of, even_plan, junction }
 import ./src/trial { Reply }
 
@@ -105,4 +107,95 @@ test "bad input is explained, and nothing is run" {
   expect refusal(good, 60, Options { first_seed: Int.max_value() - 229 })
     == "there aren't enough seeds after first_seed"
   expect Simulator.run never called
+}
+
+// A phase's minimum, the green that it has beyond that, and its clearance.
+type PhaseSketch { min_green: u8, spare: u16, clearance: u8 }
+type JunctionSketch { offset: u16, first: PhaseSketch, others: List<PhaseSketch> }
+
+// Makes a legal plan, by giving each junction's first phase whatever is left of the longest cycle.
+fn plan_from(sketches: [JunctionSketch]) -> Plan {
+  var junctions = sketches.map(sketch => Junction {
+    offset: sketch.offset,
+    phases: ([sketch.first] + sketch.others).map(phase => Phase {
+      green: Int(phase.min_green) + 1 + phase.spare,
+      min_green: Int(phase.min_green) + 1,
+      clearance: phase.clearance,
+    }),
+  })
+
+  cycle = junctions.map(signal => length_of(signal)).max() else panic("there's no junction")
+  for edit signal in junctions {
+    signal.phases[0].green += cycle - length_of(signal)
+    signal.offset %= cycle
+  }
+
+  Plan { cycle, junctions }
+}
+
+fn length_of(signal: Junction) -> Int { signal.phases.sum(phase => phase.green + phase.clearance) }
+
+// Reports delays that have nothing to do with the plan, from zero up to `longest`.
+type Static { rng: random.Rng, longest: F64 }
+
+Static is Simulator {
+  fn run(edit self, plan: Plan, _seed: Int) -> Reply {
+    :delays(List.filled_by(2 * plan.junctions.size, _ => @longest * @rng.float()))
+  }
+}
+
+test "on any road, with any delays, only safe plans are run" (
+  first: JunctionSketch,
+  others: [JunctionSketch],
+  first_seed: i32,
+  longest: u16,
+) {
+  existing = plan_from([first] + others)
+  with Simulator = Static { rng: random.new(first_seed), longest: F64(longest) } {
+    options = Options { rounds: 4, confirmation_seeds: 2, first_seed }
+    _ = tune(existing, approaches_of(existing, 60), options)
+
+    for call in Simulator.run.calls {
+      tested = call.args.plan
+      expect tested.cycle == existing.cycle and tested.junctions.size == existing.junctions.size
+      for at, signal in tested.junctions {
+        rules = existing.junctions[at].phases
+        expect length_of(signal) == existing.cycle and 0 <= signal.offset < existing.cycle
+        expect signal.phases.map(phase => phase.clearance) == rules.map(phase => phase.clearance)
+        for index, phase in signal.phases { expect phase.green >= rules[index].min_green }
+      }
+    }
+  }
+}
+
+test "pure noise is taken for a gain about one time in forty" {
+  existing = even_plan([0, 30])
+  var adoptions = 0
+  for attempt in 0..1000 {
+    with Simulator = Static { rng: random.new(attempt), longest: 60.0 } {
+      outcome = tune(existing, approaches_of(existing, 1000), Options { ..short, rounds: 5 })
+      if outcome.plan != existing { adoptions += 1 }
+    }
+  }
+
+  expect 12 <= adoptions <= 38
+}
+
+test "the report's averages are those of the simulator's own replies" with Simulator = FakeRoad {} {
+  existing = even_plan([0, 75])
+  report = tune(existing, approaches_of(existing, 1000), short).report
+
+  var before = [0.0; 4], after = [0.0; 4]
+  for call in Simulator.run.calls {
+    if call.args.seed < 140 { continue }
+    some(:delays(delays)) = call.result else panic("FakeRoad always answers")
+    edit averages = if call.args.plan == existing { before } else { after }
+    for at, delay in delays { averages[at] += delay / 10.0 }
+  }
+
+  for at, approach in report.approaches {
+    expect (approach.delay.existing - before[at]).abs() <= 0.0005
+    expect (approach.delay.challenger - after[at]).abs() <= 0.0005
+    expect (approach.delay.gain - (before[at] - after[at])).abs() <= 0.001
+  }
 }
