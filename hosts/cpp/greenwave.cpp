@@ -1,0 +1,98 @@
+#include "greenwave.hpp"
+
+#include <exception>
+#include <memory>
+#include <string>
+#include <utility>
+
+namespace greenwave {
+namespace {
+
+// What one call of `tune` shares with the runs that it causes.
+struct Session {
+  const Simulator &simulator;
+  std::vector<double> delays;  // The library reads these after the run has returned.
+  std::exception_ptr thrown;
+};
+
+// The library calls the simulator through one global function, with no context.
+thread_local Session *current_session = nullptr;
+
+template <class List>
+auto to_vector(const List &list) {
+  return std::vector(list.data, list.data + list.size);
+}
+
+Plan to_plan(const greenwave_Plan &from) {
+  Plan plan{from.cycle, {}};
+  for (const auto &junction : to_vector(from.junctions)) {
+    plan.junctions.push_back({junction.offset, to_vector(junction.phases)});
+  }
+  return plan;
+}
+
+Outcome to_outcome(const greenwave_Outcome &from) {
+  std::vector<Trial> trials;
+  for (const auto &trial : to_vector(from.trials)) {
+    trials.push_back({trial.seed, to_vector(trial.baseline), to_vector(trial.candidate)});
+  }
+  return {to_plan(from.plan),  to_plan(from.challenger),          Verdict(from.report.verdict),
+          from.report.overall, to_vector(from.report.approaches), std::move(trials),
+          from.next_seed};
+}
+
+Error to_error(const greenwave_Problem &problem) {
+  greenwave_Text text = greenwave_Problem_message(&problem);
+  std::unique_ptr<greenwave_Text, void (*)(greenwave_Text *)> owner(&text, greenwave_drop_Text);
+  return Error(std::string(text.data, text.size));
+}
+
+}  // namespace
+
+Approach main_road(int64_t vehicles_per_hour) {
+  return {{greenwave_Road_main, {}}, vehicles_per_hour};
+}
+
+Approach side_road(int64_t vehicles_per_hour, int64_t delay_limit) {
+  return {{greenwave_Road_side, {delay_limit}}, vehicles_per_hour};
+}
+
+Options default_options() { return greenwave_default_options(); }
+
+Outcome tune(Plan existing, std::vector<Approach> approaches, const Simulator &simulator,
+             Options options) {
+  // A capacity of zero tells the library that a list is only lent to it.
+  std::vector<greenwave_Junction> junctions;
+  for (auto &junction : existing.junctions) {
+    junctions.push_back({junction.offset, {junction.phases.data(), junction.phases.size(), 0}});
+  }
+  greenwave_Plan plan{existing.cycle, {junctions.data(), junctions.size(), 0}};
+
+  Session session{simulator, {}, nullptr};
+  Session *outer = std::exchange(current_session, &session);
+  auto result = greenwave_tune(&plan, {approaches.data(), approaches.size()}, &options);
+  current_session = outer;
+
+  if (result.kind == greenwave_OutcomeOrProblem_failed) {
+    if (session.thrown) std::rethrow_exception(session.thrown);
+    throw to_error(result.failed);
+  }
+
+  std::unique_ptr<greenwave_Outcome, void (*)(greenwave_Outcome *)> owner(&result.ok,
+                                                                          greenwave_drop_Outcome);
+  return to_outcome(result.ok);
+}
+
+}  // namespace greenwave
+
+// An exception is held until the library has returned, since unwinding through it would leak.
+greenwave_Reply greenwave_Simulator_run(const greenwave_Plan *plan, int64_t seed) {
+  auto &session = *greenwave::current_session;
+  try {
+    session.delays = session.simulator(greenwave::to_plan(*plan), seed);
+    return {greenwave_Reply_delays, {{session.delays.data(), session.delays.size(), 0}}};
+  } catch (...) {
+    session.thrown = std::current_exception();
+    return {greenwave_Reply_stop, {}};
+  }
+}

@@ -1,0 +1,106 @@
+// Tests that plans, delays and errors cross between C++ and the library intact.
+#include <cmath>
+#include <string>
+#include <thread>
+
+#include "check.hpp"
+
+using namespace greenwave;
+
+namespace {
+
+const Plan existing{90, {{17, {{40, 12, 4}, {40, 15, 6}}}}};
+const std::vector<Approach> approaches{main_road(900), side_road(100, 60)};
+
+// The main road's delay is least when its green is `best_green`.
+Simulator favoring(int64_t best_green) {
+  return [=](const Plan &plan, int64_t seed) {
+    double miss = plan.junctions[0].phases[0].green - best_green;
+    return std::vector<double>{miss * miss + seed % 7, 20.5};
+  };
+}
+
+int64_t tuned_green(const Simulator &simulator) {
+  return tune(existing, approaches, simulator).plan.junctions[0].phases[0].green;
+}
+
+std::string error_of(const Plan &plan, const std::vector<Approach> &roads,
+                     const std::vector<double> &delays) {
+  try {
+    tune(plan, roads, [&](const Plan &, int64_t) { return delays; });
+  } catch (const Error &error) {
+    return error.what();
+  }
+  return "no error";
+}
+
+void test_adopted_outcome() {
+  Outcome outcome = tune(existing, approaches, favoring(50), {100, 7, 600});
+  CHECK(outcome.verdict == Verdict::adopted);
+  CHECK(numbers_of(outcome.plan) == numbers_of({90, {{17, {{50, 12, 4}, {30, 15, 6}}}}}));
+  CHECK(std::abs(outcome.overall.gain - 90) < 1e-9);
+  CHECK(outcome.approaches.size() == 2 && outcome.approaches[1].delay.gain == 0);
+  CHECK(outcome.approaches[0].delay.existing == 103 && outcome.approaches[0].delay.challenger == 3);
+  CHECK(outcome.trials.size() == 7 && outcome.trials[1].seed == 701 && outcome.next_seed == 707);
+  CHECK((outcome.trials[1].existing_ms == std::vector<int64_t>{101'000, 20'500}));
+  CHECK((outcome.trials[1].challenger_ms == std::vector<int64_t>{1'000, 20'500}));
+}
+
+void test_kept_outcome() {
+  Outcome outcome = tune(existing, {main_road(900), side_road(100, 20)}, favoring(50));
+  CHECK(outcome.verdict == Verdict::over_limit && outcome.approaches[1].is_over_limit);
+  CHECK(numbers_of(outcome.plan) == numbers_of(existing));
+  CHECK(outcome.challenger.junctions[0].phases[0].green == 50);
+}
+
+void test_errors() {
+  CHECK(error_of({90, {}}, approaches, {1, 1}) == "the plan has no junctions");
+  CHECK(error_of({90, {{0, {}}}}, approaches, {1, 1}) ==
+        "the phases of junctions[0] don't add up to the cycle");
+  CHECK(error_of(existing, {}, {}) == "no approach has any traffic");
+  CHECK(error_of(existing, approaches, {}) == "on seed 1, there wasn't one delay for each approach");
+  CHECK(error_of(existing, approaches, {1, NAN}) ==
+        "on seed 1, a delay wasn't a number from 0 to 1000000 seconds");
+}
+
+void test_simulator_throws() {
+  struct Crash {};
+  int runs = 0;
+  try {
+    tuned_green([&](const Plan &plan, int64_t seed) {
+      if (++runs == 411) throw Crash{};
+      return favoring(50)(plan, seed);
+    });
+    CHECK(false);
+  } catch (const Crash &) {
+    CHECK(runs == 411);
+  }
+}
+
+void test_threads_keep_their_own_simulators() {
+  std::vector<std::thread> threads;
+  for (int64_t best : {25, 35, 45, 55}) {
+    threads.emplace_back([=] {
+      for (int repeat = 0; repeat < 20; repeat++) CHECK(tuned_green(favoring(best)) == best);
+    });
+  }
+  for (auto &thread : threads) thread.join();
+}
+
+void test_tuning_inside_a_run() {
+  CHECK(tuned_green([](const Plan &plan, int64_t seed) {
+          if (seed == 3) CHECK(tuned_green(favoring(30)) == 30);
+          return favoring(50)(plan, seed);
+        }) == 50);
+}
+
+}  // namespace
+
+int main() {
+  test_adopted_outcome();
+  test_kept_outcome();
+  test_errors();
+  test_simulator_throws();
+  test_threads_keep_their_own_simulators();
+  test_tuning_inside_a_run();
+}
