@@ -16,3 +16,6 @@ run() {
 }
 
 run interface_test -fsanitize=address,undefined -fno-sanitize-recover=all
+
+run demo -O2 > $out/demo.txt
+grep -q '^The challenger is adopted' $out/demo.txt

@@ -1,0 +1,83 @@
+// Tunes four junctions on a made-up road, and prints what each approach gains or loses.
+#include <cinttypes>
+#include <cstdio>
+
+#include "greenwave.hpp"
+#include "traffic.hpp"
+
+namespace {
+
+const traffic::Corridor corridor{
+    1900,
+    1100,
+    {
+        {"Market", 0, {{"1st Cross", 450, 45}}},
+        {"Temple", 38, {{"4th Cross", 300, 55}, {"Depot Road", 200, 55}}},
+        {"School", 55, {{"9th Cross", 350, 50}}},
+        {"Lake", 30, {{"Tank Bund Road", 550, 40}}},
+    },
+};
+
+// Each junction has an offset, and each phase has a green, a minimum green and a clearance.
+const greenwave::Plan existing{
+    120,
+    {
+        {0, {{55, 20, 5}, {55, 18, 5}}},
+        {0, {{45, 20, 5}, {30, 22, 5}, {30, 14, 5}}},
+        {0, {{54, 20, 6}, {54, 25, 6}}},
+        {0, {{55, 20, 5}, {55, 18, 5}}},
+    },
+};
+
+const char *describe(greenwave::Verdict verdict) {
+  switch (verdict) {
+    case greenwave::Verdict::adopted: return "The challenger is adopted.";
+    case greenwave::Verdict::over_limit: return "The plan is kept: a side road was over its limit.";
+    case greenwave::Verdict::no_clear_gain: return "The plan is kept: there was no clear gain.";
+    case greenwave::Verdict::same_plan: return "The plan is kept: the search found no other.";
+  }
+  return "";
+}
+
+void print_plan(const greenwave::Plan &plan) {
+  for (size_t at = 0; at < plan.junctions.size(); at++) {
+    std::printf("%-7s offset %3" PRId64 ", greens", corridor.crossings[at].name.c_str(),
+                plan.junctions[at].offset);
+    for (const auto &phase : plan.junctions[at].phases) std::printf(" %" PRId64, phase.green);
+    std::puts("");
+  }
+}
+
+void print_change(const std::string &name, const greenwave::Change &delay, const char *note = "") {
+  std::printf("%-23s %8.1f %10.1f %+6.1f ± %.1f%s\n", name.c_str(), delay.existing,
+              delay.challenger, delay.gain, delay.margin, note);
+}
+
+void print_delays(const greenwave::Outcome &outcome) {
+  std::printf("%-23s %8s %10s %6s\n", "Seconds per vehicle", "existing", "challenger", "gain");
+  auto report = outcome.approaches.begin();
+  for (const auto &crossing : corridor.crossings) {
+    std::vector<std::string> names{"outbound", "inbound"};
+    for (const auto &side : crossing.side_roads) names.push_back(side.name);
+    for (const auto &name : names) {
+      print_change(crossing.name + ", " + name, report->delay,
+                   report->is_over_limit ? "  over its limit" : "");
+      ++report;
+    }
+  }
+  print_change("Overall", outcome.overall);
+}
+
+}  // namespace
+
+int main() {
+  auto simulate = [](const greenwave::Plan &plan, int64_t seed) {
+    return corridor.simulate(plan, seed);
+  };
+  auto outcome = greenwave::tune(existing, corridor.approaches(), simulate);
+
+  std::printf("%s\n\n", describe(outcome.verdict));
+  print_plan(outcome.plan);
+  std::puts("");
+  print_delays(outcome);
+}
