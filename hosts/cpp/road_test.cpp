@@ -1,0 +1,132 @@
+// Tunes random roads in the traffic model, and checks each outcome from the engineers' side.
+#include <map>
+
+#include "check.hpp"
+#include "traffic.hpp"
+
+using namespace greenwave;
+
+namespace {
+
+struct Road {
+  traffic::Corridor corridor;
+  Plan plan;
+};
+
+// The greens are shared out with little regard to the traffic, and the offsets are random.
+Road random_road(int junction_count, int64_t seed) {
+  traffic::Chance chance(seed);
+  auto between = [&](double low, double high) { return int64_t(chance.between(low, high)); };
+
+  Road road{{between(1400, 2200), between(800, 1400), {}}, {120, {}}};
+  for (int at = 0; at < junction_count; at++) {
+    traffic::Crossing crossing{"", chance.between(25, 70), {}};
+    Junction junction{between(0, 120), {}};
+    if (at % 3 == 1) {
+      crossing.side_roads = {{"", between(200, 300), 55}, {"", between(100, 200), 60}};
+      junction.phases = {{50, 20, 4}, {28, 22, 5}, {27, 14, 6}};
+    } else {
+      crossing.side_roads = {{"", between(300, 600), between(35, 55)}};
+      junction.phases = {{55, 20, 4}, {55, between(14, 40), 6}};
+    }
+    road.corridor.crossings.push_back(crossing);
+    road.plan.junctions.push_back(junction);
+  }
+  return road;
+}
+
+void check_safe(const Plan &plan, const Plan &existing) {
+  CHECK(plan.cycle == existing.cycle && plan.junctions.size() == existing.junctions.size());
+  for (size_t at = 0; at < plan.junctions.size(); at++) {
+    const auto &phases = plan.junctions[at].phases, &rules = existing.junctions[at].phases;
+    CHECK(0 <= plan.junctions[at].offset && plan.junctions[at].offset < plan.cycle);
+    CHECK(phases.size() == rules.size());
+    int64_t length = 0;
+    for (size_t i = 0; i < phases.size(); i++) {
+      CHECK(phases[i].green >= rules[i].min_green && phases[i].clearance == rules[i].clearance);
+      length += phases[i].green + phases[i].clearance;
+    }
+    CHECK(length == plan.cycle);
+  }
+}
+
+// Tunes a road, and checks every plan and seed that the simulator is given.
+Outcome tune_watched(const Road &road, Options options) {
+  std::map<int64_t, int> runs_by_seed;
+  auto simulate = [&](const Plan &plan, int64_t seed) {
+    check_safe(plan, road.plan);
+    runs_by_seed[seed]++;
+    return road.corridor.simulate(plan, seed);
+  };
+
+  Outcome outcome = tune(road.plan, road.corridor.approaches(), simulate, options);
+  check_safe(outcome.plan, road.plan);
+  CHECK(int64_t(runs_by_seed.size()) == options.rounds + options.confirmation_seeds);
+  for (auto [seed, runs] : runs_by_seed) CHECK(runs == 2);
+  return outcome;
+}
+
+// Checks that an adopted plan keeps its promises on seeds that the library never saw.
+void check_holds_up(const Road &road, const Outcome &outcome) {
+  const int days = 60;
+  auto approaches = road.corridor.approaches();
+  std::vector<double> before(approaches.size()), after(approaches.size());
+  for (int64_t seed = outcome.next_seed; seed < outcome.next_seed + days; seed++) {
+    auto old_delays = road.corridor.simulate(road.plan, seed);
+    auto new_delays = road.corridor.simulate(outcome.plan, seed);
+    for (size_t at = 0; at < approaches.size(); at++) {
+      before[at] += old_delays[at] / days;
+      after[at] += new_delays[at] / days;
+    }
+  }
+
+  double total_before = 0, total_after = 0;
+  for (size_t at = 0; at < approaches.size(); at++) {
+    total_before += before[at] * approaches[at].vehicles_per_hour;
+    total_after += after[at] * approaches[at].vehicles_per_hour;
+    const auto &kind_of_road = approaches[at].road;
+    if (kind_of_road.kind == greenwave_Road_side) CHECK(after[at] <= kind_of_road.side);
+  }
+  CHECK(total_after < 0.8 * total_before);
+}
+
+void test_road(const Road &road, int64_t rounds) {
+  Outcome outcome = tune_watched(road, {rounds, 30, 1});
+  CHECK(outcome.verdict == Verdict::adopted);
+  check_holds_up(road, outcome);
+}
+
+// The main road has more traffic than the side roads' limits leave time for.
+void test_jammed_road(int64_t seed) {
+  Road road = random_road(5, seed);
+  road.corridor.outbound_per_hour = 4200;
+  test_road(road, 200);
+}
+
+// Takes the traffic, delays and seeds to their limits, where a sum would overflow if it could.
+void test_extremes(int junction_count, int64_t confirmation_seeds) {
+  Plan existing{120, std::vector<Junction>(junction_count, {0, {{55, 10, 5}, {55, 10, 5}}})};
+  std::vector<Approach> approaches(junction_count, side_road(1'000'000, 1'000'000));
+  auto simulate = [](const Plan &plan, int64_t) {
+    std::vector<double> delays;
+    for (const auto &junction : plan.junctions) {
+      delays.push_back(1'000'000 - 1000 * (junction.phases[0].green - 10));
+    }
+    return delays;
+  };
+
+  Options options{200, confirmation_seeds, INT64_MAX - 200 - confirmation_seeds};
+  Outcome outcome = tune(existing, approaches, simulate, options);
+  CHECK(outcome.verdict == Verdict::adopted && outcome.next_seed == INT64_MAX);
+  check_safe(outcome.plan, existing);
+}
+
+}  // namespace
+
+int main() {
+  for (int64_t seed = 1; seed <= 10; seed++) test_road(random_road(5, seed), 200);
+  for (int64_t seed = 1; seed <= 3; seed++) test_jammed_road(seed);
+  test_road(random_road(40, 1), 600);
+  test_extremes(5'000, 30);
+  test_extremes(4, 1'000'000);
+}
