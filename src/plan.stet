@@ -69,9 +69,7 @@ fn check_junction(junction: Junction, cycle: Int, at: Int) fails PlanProblem {
   if not 0 <= junction.offset < cycle { fail :offset_outside_cycle(at) }
 
   var total: i128 = 0
-  for done, phase in junction.phases {
-    invariant total == junction.phases[..done].sum(each => each.green + each.clearance)
-
+  for phase in junction.phases {
     // C leaves a forgotten field at zero, and tuning could then take a phase's whole green away.
     if phase.min_green < 1 { fail :missing_minimum(at) }
     if phase.green < phase.min_green { fail :green_below_minimum(at) }

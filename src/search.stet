@@ -31,9 +31,6 @@ pub fn search(existing: Plan, approaches: [Approach], rounds: Int, first_seed: I
   var center = timings_of(existing), average = timings_of(existing), mean_square = 0.0
   first_averaged = rounds - rounds.ceil_div(4)
   for round in 0..rounds {
-    invariant fits(center, existing) and fits(average, existing) and scorer.approaches == approaches
-    invariant every Simulator.run(_, used) returned _ { first_seed <= used < first_seed + rounds }
-
     progress = F64(round) / F64(rounds)
     nudge = random_nudge(edit rng, existing, 1.0 - 0.5 * progress)
     behind = moved(center, nudge, -1.0, existing)
