@@ -70,13 +70,14 @@ For any input, and whatever the simulator reports:
 
 - Every plan that's tested or returned has your cycle, pedestrian minimums and clearance times. No green is under its minimum, each junction's phases add up exactly to the cycle, and each offset is within it.
 - The simulator is only run for a trial of two plans, which both get the same seed.
-- The confirmation trials hold the simulator's delays for your plan and the challenger, on seeds that no earlier run in that call used. Rounding those delays to milliseconds is only tested.
+- The confirmation trials hold the simulator's delays for your plan and the challenger, on seeds that the search never used. Rounding those delays to milliseconds is only tested.
 - You get your existing plan back unless, over those trials, the challenger had less delay weighted by traffic, and no side road's average was over its limit.
-- Bad input is refused before any run. Good input only fails if a run does, and the library doesn't panic.
+- Bad input is refused before any run, good input is never refused, and the library doesn't panic.
 
 ## What's only tested
 
 - That the search finds good plans, and that a clear winner is adopted. It's a local search, so it may miss the best plan.
 - That a repaired plan is close to its proposal, and that offsets wrap the right way.
+- Which of the simulator's replies are refused as impossible.
 - The margins of error, and the averages, gains and losses in the report.
 - The C++ wrapper. test/hosts.sh builds and runs its tests.
