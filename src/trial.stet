@@ -39,13 +39,20 @@ RunProblem is Shown {
   }
 }
 
+spec fn is_possible(seconds: F64) -> Bool { 0.0 <= seconds <= 1_000_000.0 }
+
+// Says that `delay` is the nearest millisecond. The slack is for the rounding of this test itself.
+spec fn rounds_to(seconds: F64, delay: Milliseconds) -> Bool {
+  (F64(delay) - seconds * 1000.0).abs() <= 0.500001
+}
+
 // Says that the simulator reported these delays for this plan and seed.
 spec fn was_reported(plan: Plan, seed: Int, delays: [Milliseconds]) -> Bool {
   any Simulator.run(tested, used) returned :delays(seconds) {
     tested == plan
       and used == seed
       and seconds.size == delays.size
-      and every at, delay in delays { to_milliseconds(seconds[at]) == delay }
+      and every at, delay in delays { rounds_to(seconds[at], delay) }
   }
 }
 
@@ -92,5 +99,10 @@ fn measure(plan: Plan, seed: Int, approach_count: Size) -> List<Milliseconds> fa
 }
 
 fn to_milliseconds(seconds: F64) -> Milliseconds? {
+  claim (result is not none) == is_possible(seconds)
+  claim if result is some(delay) { rounds_to(seconds, delay) }
+
+  // This comes first, or rounding would bring a delay that's just out of range into it.
+  if not 0.0 <= seconds <= F64(max_delay_seconds) { return none }
   (seconds * 1000.0).round().to_int(0, max_delay_seconds * 1000)
 }

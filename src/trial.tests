@@ -28,3 +28,15 @@ test "an impossible delay is refused" {
   Simulator.run.answer_next(:delays([1.0, each(-0.001, 1_000_000.001, F64.nan(), F64.infinity())]))
   expect run_trial(two_junctions(), other_plan(), 7, 2) fails :impossible_delay(7)
 }
+
+test "a delay that's just out of range isn't rounded into it" {
+  Simulator.run.answer_next(:delays([1.0, each(-0.0004, 1_000_000.0004, -5e-324)]))
+  expect run_trial(two_junctions(), other_plan(), 7, 2) fails :impossible_delay(7)
+}
+
+test to_milliseconds {
+  -0.0         => 0
+  0.00049      => 0
+  0.00051      => 1
+  999_999.9996 => 1_000_000_000
+}
