@@ -199,3 +199,13 @@ test "the report's averages are those of the simulator's own replies" with Simul
     expect (approach.delay.gain - (before[at] - after[at])).abs() <= 0.001
   }
 }
+
+test "the first offset is kept even if a float can't hold it"
+    with Simulator = Static { rng: random.new(1), longest: 60.0 } {
+  offset = 9_007_199_254_740_993
+  existing = Plan { cycle: offset + 1, junctions: [junction(offset, [offset - 49, 40])] }
+  outcome = tune(existing, approaches_of(existing, 1000), short)
+
+  expect outcome.challenger.junctions[0].offset == offset
+  expect Simulator.run.calls.all(call => call.args.plan.junctions[0].offset == offset)
+}

@@ -90,11 +90,13 @@ pub spec fn is_safe_junction(junction: Junction, existing: Junction, cycle: Int)
     }
 }
 
-// Says that `plan` is legal, and differs from `existing` only in its greens and offsets.
+// Says that `plan` is legal, and differs from `existing` only in its greens, and its offsets after
+// the first.
 pub spec fn is_safe_retiming(plan: Plan, existing: Plan) -> Bool {
   plan.cycle == existing.cycle
     and plan.junctions.size == existing.junctions.size
     and every at, junction in plan.junctions {
       is_safe_junction(junction, existing.junctions[at], existing.cycle)
+        and if at == 0 { junction.offset == existing.junctions[0].offset }
     }
 }

@@ -30,10 +30,12 @@ pub fn repair(proposal: [Timing], existing: Plan) -> Plan {
   proved require is_legal(existing) and fits(proposal, existing)
   claim is_safe_retiming(result, existing)
 
-  junctions = List.filled_by(proposal.size, at => {
+  var junctions = List.filled_by(proposal.size, at => {
     repair_junction(proposal[at], existing.junctions[at], existing.cycle)
   })
 
+  // The first offset is the reference for the rest, and a float may not have held it exactly.
+  junctions[0].offset = existing.junctions[0].offset
   Plan { cycle: existing.cycle, junctions }
 }
 

@@ -1,9 +1,9 @@
 import ./samples { junction, two_junctions }
 
-// Repairs a proposal for a junction that has 75 seconds of green in a cycle of 90.
+// Repairs a proposal for a road's second junction, which has 75 seconds of green in a cycle of 90.
 fn repaired(offset: F64, greens: [F64]) -> Junction {
-  existing = Plan { cycle: 90, junctions: [junction(0, [25, 25, 25])] }
-  repair([Timing { offset, greens }], existing).junctions[0]
+  existing = Plan { cycle: 90, junctions: List.filled(2, junction(0, [25, 25, 25])) }
+  repair(List.filled(2, Timing { offset, greens }), existing).junctions[1]
 }
 
 fn repaired_greens(greens: [F64]) -> List<Int> {
@@ -22,6 +22,11 @@ test "an offset goes round the cycle, in either direction" {
   expect repaired_offset(-181.0) == 89
   expect repaired_offset(89.4) == 89
   expect repaired_offset(each(89.6, 90.0, -0.4)) == 0
+}
+
+test "the first offset stays as it was, whatever is proposed" (offset: F64) {
+  existing = Plan { cycle: 90, junctions: [junction(17, [40, 40])] }
+  expect repair([Timing { offset, greens: [40.0, 40.0] }], existing) == existing
 }
 
 test "too much or too little green is shared equally" {
