@@ -7,7 +7,7 @@ import ./src/approach { Approach, ApproachProblem, are_usable, check_approaches 
 import ./src/plan { Plan, PlanProblem, is_legal, is_safe_retiming }
 import ./src/report { Report, judge, keeps_limits, max_trials, saving }
 import ./src/search { search }
-import ./src/trial { RunProblem, Simulator, Trial, covers, run_trial, was_run }
+import ./src/trial { RunProblem, Simulator, Trial, covers, run_trial, was_run, were_replies_good }
 
 // Plans are only ever run in pairs, on one seed.
 claim never uses Simulator except [run_trial]
@@ -85,6 +85,12 @@ export fn tune(existing: Plan, approaches: [Approach], options: Options) -> Outc
     every Simulator.run(_, used) returned _ { options.first_seed <= used < result.next_seed }
   }
 
+  // The seeds are consecutive, and each is run twice, so no run is skipped or retried.
+  spec seed_count = options.rounds + options.confirmation_seeds
+  claim before Simulator.run(_, seed) { seed == options.first_seed + Simulator.run.calls.size / 2 }
+  claim if succeeds { Simulator.run.calls.size == 2 * seed_count }
+  claim if succeeds { result.next_seed == options.first_seed + seed_count }
+
   // The plan only changes if it won those trials, within the side roads' limits.
   claim if succeeds {
     result.plan == if result.report.verdict is :adopted { result.challenger } else { existing }
@@ -97,6 +103,11 @@ export fn tune(existing: Plan, approaches: [Approach], options: Options) -> Outc
   // Bad input is refused before any run, and good input is never refused.
   spec is_good_input = is_legal(existing) and are_usable(approaches) and are_valid(options)
   claim if is_good_input { succeeds or fails :run(_) } else { fails and Simulator.run never called }
+
+  // The first bad reply ends the tuning, and without one there's always an outcome.
+  claim before Simulator.run(_, _) { were_replies_good(approaches.size) }
+  claim if is_good_input { succeeds == were_replies_good(approaches.size) }
+  claim terminates
 
   existing.check() catch problem { fail :plan(problem) }
   check_approaches(approaches) catch problem { fail :approaches(problem) }
@@ -139,7 +150,11 @@ fn confirm(
 ) -> List<Trial> fails RunProblem {
   proved require fresh_seed + count <= Int.max_value()
   claim every Simulator.run(_, seed) returned _ { fresh_seed <= seed < fresh_seed + count }
-  claim if succeeds { result.size == count }
+  claim succeeds == were_replies_good(approach_count)
+  claim if succeeds {
+    result.size == count and Simulator.run.calls.size == 2 * count
+  }
+
   claim if succeeds {
     every at, trial in result {
       trial.seed == fresh_seed + at
@@ -150,6 +165,8 @@ fn confirm(
 
   var trials = List<Trial>()
   for seed in fresh_seed..fresh_seed + count {
+    invariant Simulator.run.calls.size == 2 * (seed - fresh_seed)
+
     trials.push(run_trial(existing, challenger, seed, approach_count))
   }
 

@@ -87,6 +87,16 @@ test "the simulator can stop the search or the confirmation" {
   expect Simulator.run.calls.size == good_runs + 1
 }
 
+test "an impossible delay ends the search or the confirmation, and its seed is named" {
+  good_runs = each(0, 79, 80, 99)
+  for _ in 0..good_runs { Simulator.run.answer_next(:delays([1.0, 1.0])) }
+  Simulator.run.answer_next(:delays([1.0, each(-0.0004, 1_000_000.0004)]))
+
+  expect refusal(even_plan([0]), 1000, short)
+    == "on seed {100 + good_runs / 2}, a delay wasn't a number from 0 to 1000000 seconds"
+  expect Simulator.run.calls.size == good_runs + 1
+}
+
 fn refusal(existing: Plan, side_limit: Int, options: Options) -> Text {
   _ = tune(existing, approaches_of(existing, side_limit), options) catch problem {
     return problem.message()

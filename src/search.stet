@@ -9,7 +9,7 @@ import ./approach { Approach, are_usable }
 import ./plan { Plan, is_legal, is_safe_retiming }
 import ./proposal { Timing, balanced_greens, fits, repair, timings_of }
 import ./score { Scorer }
-import ./trial { RunProblem, Simulator, run_trial }
+import ./trial { RunProblem, Simulator, run_trial, were_replies_good }
 
 // The first round's nudges, as shares of the cycle. They shrink to half of this by the last round.
 const green_nudge = 0.04
@@ -26,6 +26,8 @@ pub fn search(existing: Plan, approaches: [Approach], rounds: Int, first_seed: I
   claim before Simulator.run(plan, _) { is_safe_retiming(plan, existing) }
   claim every Simulator.run(_, used) returned _ { first_seed <= used < first_seed + rounds }
   claim if succeeds { is_safe_retiming(result, existing) }
+  claim if succeeds { Simulator.run.calls.size == 2 * rounds }
+  claim succeeds == were_replies_good(approaches.size)
 
   var rng = random.new(first_seed), scorer = Scorer.new(approaches, existing.junctions.size)
   var center = timings_of(existing), average = timings_of(existing), mean_square = 0.0

@@ -41,6 +41,15 @@ RunProblem is Shown {
 
 spec fn is_possible(seconds: F64) -> Bool { 0.0 <= seconds <= 1_000_000.0 }
 
+// Says that every run so far gave a possible delay for each approach.
+pub spec fn were_replies_good(approach_count: Int) -> Bool {
+  every Simulator.run(_, _) returned reply {
+    reply is :delays(delays)
+      and delays.size == approach_count
+      and every seconds in delays { is_possible(seconds) }
+  }
+}
+
 // Says that `delay` is the nearest millisecond. The slack is for the rounding of this test itself.
 spec fn rounds_to(seconds: F64, delay: Milliseconds) -> Bool {
   (F64(delay) - seconds * 1000.0).abs() <= 0.500001
@@ -73,7 +82,11 @@ pub fn run_trial(baseline: Plan, candidate: Plan, seed: Int, approach_count: Siz
 
   claim every Simulator.run(_, used) returned _ { used == seed }
   claim if succeeds { result.seed == seed and covers(result, approach_count) }
-  claim if succeeds { was_run(result, baseline, candidate) }
+  claim if succeeds {
+    was_run(result, baseline, candidate) and Simulator.run.calls.size == 2
+  }
+
+  claim succeeds == were_replies_good(approach_count)
 
   Trial {
     seed,
@@ -83,6 +96,7 @@ pub fn run_trial(baseline: Plan, candidate: Plan, seed: Int, approach_count: Siz
 }
 
 fn measure(plan: Plan, seed: Int, approach_count: Size) -> List<Milliseconds> fails RunProblem {
+  claim succeeds == were_replies_good(approach_count)
   claim if succeeds {
     result.size == approach_count and was_reported(plan, seed, result)
   }
