@@ -60,12 +60,19 @@ pub spec fn weighted_delay(approaches: [Approach], delays: [Milliseconds], count
   })
 }
 
+pub fn total_traffic(approaches: [Approach]) -> i128 {
+  proved require are_usable(approaches)
+  claim result == approaches.sum(approach => approach.vehicles_per_hour)
+  claim 1 <= result <= 1 << 80
+
+  approaches.sum(approach => i128(approach.vehicles_per_hour))
+}
+
 // Returns the delay of the average vehicle in one run, in seconds.
 pub fn overall_delay(approaches: [Approach], delays: [Milliseconds]) -> F64 {
   proved require are_usable(approaches) and delays.size == approaches.size
 
-  vehicles = approaches.sum(approach => F64(approach.vehicles_per_hour))
-  F64(vehicle_delay(approaches, delays)) / vehicles / 1000.0
+  F64(vehicle_delay(approaches, delays)) / F64(total_traffic(approaches)) / 1000.0
 }
 
 pub fn vehicle_delay(approaches: [Approach], delays: [Milliseconds]) -> i128 {

@@ -3,12 +3,11 @@
 
 must not panic
 
-import ./approach { Approach, are_usable, overall_delay, vehicle_delay, weighted_delay }
-import ./statistics { margin_of_error, mean }
+import ./approach { Approach, Road, are_usable, total_traffic, vehicle_delay, weighted_delay }
+import ./statistics { Sample, Scale, margin_of_error, max_samples, mean, sum }
 import ./trial { Milliseconds, Trial, covers }
 
-// This keeps the sums of delays in range.
-pub const max_trials = 1_000_000
+pub const max_trials = max_samples
 
 // The average delay under each plan, in seconds per vehicle.
 pub data Change {
@@ -44,12 +43,18 @@ pub data Report {
   approaches: List<ApproachReport>,
 }
 
+// How long all vehicles waited in each trial, under the existing plan and under the challenger.
+spec fn waits_before(approaches: [Approach], trials: [Trial]) -> [Int] {
+  trials.map(trial => weighted_delay(approaches, trial.baseline, approaches.size))
+}
+
+spec fn waits_after(approaches: [Approach], trials: [Trial]) -> [Int] {
+  trials.map(trial => weighted_delay(approaches, trial.candidate, approaches.size))
+}
+
 // How much less all vehicles waited under the challenger, over all the trials.
 pub spec fn saving(approaches: [Approach], trials: [Trial]) -> Int {
-  trials.sum(trial => {
-    weighted_delay(approaches, trial.baseline, approaches.size)
-      - weighted_delay(approaches, trial.candidate, approaches.size)
-  })
+  waits_before(approaches, trials).sum() - waits_after(approaches, trials).sum()
 }
 
 // Says that no side road's average delay under the challenger was over its limit.
@@ -71,15 +76,16 @@ pub fn judge(approaches: [Approach], trials: [Trial]) -> Report {
   claim if result.verdict is :adopted { keeps_limits(approaches, trials) }
   claim result.approaches.size == approaches.size
 
-  reports = List.filled_by(approaches.size, at => ApproachReport {
-    delay: change(trials, delays => F64(delays[at]) / 1000.0),
-    is_over_limit: approaches[at].road is :side(limit) and not is_clearly_within(trials, at, limit),
-  })
+  reports = List.filled_by(approaches.size, at => judge_approach(approaches[at].road, trials, at))
 
-  overall = change(trials, delays => overall_delay(approaches, delays))
+  before = trials.map(trial => Sample(vehicle_delay(approaches, trial.baseline)))
+  after = trials.map(trial => Sample(vehicle_delay(approaches, trial.candidate)))
+  prove before == waits_before(approaches, trials)
+  prove after == waits_after(approaches, trials)
+  overall = change(before, after, total_traffic(approaches) * 1000)
 
   // The exact sum is asked too, so that rounding can never pass a tie off as a gain.
-  is_better = overall.gain > overall.margin and total_saving(approaches, trials) > 0
+  is_better = overall.gain > overall.margin and sum(before) > sum(after)
   verdict: Verdict = if reports.any(report => report.is_over_limit) {
     :over_limit
   } else if is_better {
@@ -91,43 +97,40 @@ pub fn judge(approaches: [Approach], trials: [Trial]) -> Report {
   Report { verdict, overall, approaches: reports }
 }
 
+fn judge_approach(road: Road, trials: [Trial], at: Size) -> ApproachReport {
+  proved require 2 <= trials.size <= max_trials
+  proved require every trial in trials { at < trial.baseline.size and at < trial.candidate.size }
+  claim if road is :side(limit) and 1 <= limit <= 1_000_000 and not result.is_over_limit {
+    trials.sum(trial => trial.candidate.get(at) else 0) <= limit * 1000 * trials.size
+  }
+
+  before = trials.map(trial => Sample(trial.baseline[at]))
+  after = trials.map(trial => Sample(trial.candidate[at]))
+  ApproachReport {
+    delay: change(before, after, 1000),
+    is_over_limit: road is :side(limit) and not is_clearly_within(after, limit),
+  }
+}
+
 // The margin comes from the gain on each seed, so traffic that slows both plans alike cancels out.
-inline fn change(trials: [Trial], seconds_of: fn([Milliseconds]) -> F64) -> Change {
-  existing = trials.map(trial => seconds_of(trial.baseline))
-  challenger = trials.map(trial => seconds_of(trial.candidate))
-  gains = List.filled_by(trials.size, at => existing[at] - challenger[at])
+fn change(before: [Sample], after: [Sample], scale: Scale) -> Change {
+  proved require 2 <= before.size <= max_trials and after.size == before.size
+  proved require every delay in before { delay >= 0 }, every delay in after { delay >= 0 }
+
+  gains = List.filled_by(before.size, at => Sample(before[at] - after[at]))
   Change {
-    existing: mean(existing),
-    challenger: mean(challenger),
-    gain: mean(gains),
-    margin: margin_of_error(gains),
+    existing: mean(before, scale),
+    challenger: mean(after, scale),
+    gain: mean(gains, scale),
+    margin: margin_of_error(gains, scale),
   }
 }
 
 // A search ends close to a limit, so a mean that's only just under it would often be luck.
-fn is_clearly_within(trials: [Trial], at: Size, limit: Int) -> Bool {
-  proved require 2 <= trials.size <= max_trials
-  proved require every trial in trials { at < trial.candidate.size }
-  claim if result {
-    trials.sum(trial => trial.candidate.get(at) else 0) <= limit * 1000 * trials.size
-  }
+fn is_clearly_within(delays: [Sample], limit: Int) -> Bool {
+  proved require 2 <= delays.size <= max_trials
+  proved require every delay in delays { 0 <= delay <= 1_000_000_000 }
+  claim if result and 1 <= limit <= 1_000_000 { delays.sum() <= limit * 1000 * delays.size }
 
-  headroom = i128(limit) * 1000 * trials.size - trials.sum(trial => trial.candidate[at])
-  margin = margin_of_error(trials.map(trial => F64(trial.candidate[at])))
-  headroom >= 0 and F64(headroom) >= margin * F64(trials.size)
-}
-
-fn total_saving(approaches: [Approach], trials: [Trial]) -> i128 {
-  proved require are_usable(approaches) and are_complete(trials, approaches)
-  claim result == saving(approaches, trials)
-
-  var total: i128 = 0
-  for done, trial in trials {
-    invariant total == saving(approaches, trials[..done])
-    invariant -done * (1 << 98) <= total <= done * (1 << 98)
-
-    total += vehicle_delay(approaches, trial.baseline) - vehicle_delay(approaches, trial.candidate)
-  }
-
-  total
+  mean(delays, 1000) + margin_of_error(delays, 1000) <= F64(limit)
 }

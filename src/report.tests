@@ -68,3 +68,20 @@ test "a side road with no traffic keeps its limit" {
   trial = Trial { seed: 0, baseline: [9000, 0], candidate: [1000, 45_001] }
   expect judge([roads[0], lane], [trial, trial]).verdict == :over_limit
 }
+
+test "gains and losses that cancel are shown as no gain at all" {
+  trials = [(100, 0), (200, 0), (0, 300)].map(((before, after)) => {
+    Trial { seed: 0, baseline: [before], candidate: [after] }
+  })
+
+  report = judge([roads[0]], trials)
+  expect report.overall.gain == 0.0 and report.approaches[0].delay.gain == 0.0
+}
+
+test "a steady gain on a quiet road isn't lost beside jammed ones" {
+  approaches = List.filled(40, Approach { road: :main, vehicles_per_hour: 1_000_000 })
+    + [Approach { road: :main, vehicles_per_hour: 1 }]
+  jams = List<Milliseconds>.filled(40, 1_000_000_000)
+  trial = Trial { seed: 0, baseline: jams + [1], candidate: jams + [0] }
+  expect judge(approaches, [trial, trial]).verdict == :adopted
+}

@@ -1,13 +1,14 @@
+import math
 import random
 
 test "the margin matches Student's own example" {
   // These are the paired differences in the sleep data, whose interval is 0.700 to 2.460.
-  hours = [1.2, 2.4, 1.3, 1.3, 0.0, 1.0, 1.8, 0.8, 4.6, 1.4]
-  expect (mean(hours) - 1.58).abs() < 1e-9
-  expect (margin_of_error(hours) - 0.880).abs() < 0.0005
+  tenths: List<Sample> = [12, 24, 13, 13, 0, 10, 18, 8, 46, 14]
+  expect (mean(tenths, 10) - 1.58).abs() < 1e-9
+  expect (margin_of_error(tenths, 10) - 0.880).abs() < 0.0005
 }
 
-test "samples that agree have no margin" { expect margin_of_error([4.0, 4.0]) == 0.0 }
+test "samples that agree have no margin" { expect margin_of_error([4, 4], 1) == 0.0 }
 
 // Integrates the density of Student's t from 0 to `limit`, by the midpoint rule.
 fn probability_below(limit: F64, freedom: F64) -> F64 {
@@ -33,8 +34,8 @@ test "the interval misses the true mean about one time in twenty" {
   count = each(2, 5, 40)
   var rng = random.new(1), misses = 0
   for _ in 0..4000 {
-    samples = List.filled_by(count, _ => rng.normal())
-    if mean(samples).abs() > margin_of_error(samples) { misses += 1 }
+    samples = List.filled_by(count, _ => Sample((rng.normal() * 1e9).to_int_clamped()))
+    if mean(samples, 1_000_000_000).abs() > margin_of_error(samples, 1_000_000_000) { misses += 1 }
   }
 
   expect 160 <= misses <= 240
