@@ -5,7 +5,7 @@ must not panic
 
 import ./src/approach { Approach, ApproachProblem, are_usable, check_approaches }
 import ./src/plan { Plan, PlanProblem, is_legal, is_safe_retiming }
-import ./src/report { Report, judge, keeps_limits, max_trials, saving }
+import ./src/report { Report, describes, judge, keeps_limits, max_trials, saving }
 import ./src/search { search }
 import ./src/trial { RunProblem, Simulator, Trial, covers, run_trial, was_run, were_replies_good }
 
@@ -90,6 +90,9 @@ export fn tune(existing: Plan, approaches: [Approach], options: Options) -> Outc
   claim before Simulator.run(_, seed) { seed == options.first_seed + Simulator.run.calls.size / 2 }
   claim if succeeds { Simulator.run.calls.size == 2 * seed_count }
   claim if succeeds { result.next_seed == options.first_seed + seed_count }
+
+  // The report shows what those trials measured.
+  claim if succeeds { describes(result.report, approaches, result.trials) }
 
   // The plan only changes if it won those trials, within the side roads' limits.
   claim if succeeds {

@@ -4,7 +4,10 @@
 must not panic
 
 import ./approach { Approach, Road, are_usable, total_traffic, vehicle_delay, weighted_delay }
-import ./statistics { Sample, Scale, margin_of_error, max_samples, mean, sum }
+import ./statistics {
+  Sample, Scale, average, margin_of_error, max_samples, mean, rounding_keeps_order, student_margin,
+  sum,
+}
 import ./trial { Milliseconds, Trial, covers }
 
 pub const max_trials = max_samples
@@ -43,6 +46,15 @@ pub data Report {
   approaches: List<ApproachReport>,
 }
 
+// One approach's delay in each trial, under the existing plan and under the challenger.
+spec fn delays_before(trials: [Trial], at: Int) -> [Int] {
+  trials.map(trial => Int(trial.baseline.get(at) else 0))
+}
+
+spec fn delays_after(trials: [Trial], at: Int) -> [Int] {
+  trials.map(trial => Int(trial.candidate.get(at) else 0))
+}
+
 // How long all vehicles waited in each trial, under the existing plan and under the challenger.
 spec fn waits_before(approaches: [Approach], trials: [Trial]) -> [Int] {
   trials.map(trial => weighted_delay(approaches, trial.baseline, approaches.size))
@@ -50,6 +62,37 @@ spec fn waits_before(approaches: [Approach], trials: [Trial]) -> [Int] {
 
 spec fn waits_after(approaches: [Approach], trials: [Trial]) -> [Int] {
   trials.map(trial => weighted_delay(approaches, trial.candidate, approaches.size))
+}
+
+spec fn summarizes(shown: Change, before: [Int], after: [Int], scale: Int) -> Bool {
+  gains = range_list(0, before.size).map(at => before[at] - after[at])
+  identical(shown.existing, average(before, scale))
+    and identical(shown.challenger, average(after, scale))
+    and identical(shown.gain, average(gains, scale))
+    and identical(shown.margin, student_margin(gains, scale))
+}
+
+// Says that an approach's numbers and its flag are those of its own delays in the trials.
+spec fn describes_approach(shown: ApproachReport, road: Road, trials: [Trial], at: Int) -> Bool {
+  after = delays_after(trials, at)
+  highest = average(after, 1000) + student_margin(after, 1000)
+  summarizes(shown.delay, delays_before(trials, at), after, 1000)
+    and shown.is_over_limit == (road is :side(limit) and not highest <= F64(limit))
+}
+
+// Says that every number and flag in the report is what the trials measured.
+pub spec fn describes(report: Report, approaches: [Approach], trials: [Trial]) -> Bool {
+  scale = approaches.sum(approach => approach.vehicles_per_hour) * 1000
+  summarizes(
+    report.overall,
+    waits_before(approaches, trials),
+    waits_after(approaches, trials),
+    scale,
+  )
+    and report.approaches.size == approaches.size
+    and every at, shown in report.approaches {
+      describes_approach(shown, approaches[at].road, trials, at)
+    }
 }
 
 // How much less all vehicles waited under the challenger, over all the trials.
@@ -74,7 +117,7 @@ pub fn judge(approaches: [Approach], trials: [Trial]) -> Report {
   proved require are_usable(approaches) and are_complete(trials, approaches)
   claim if result.verdict is :adopted { saving(approaches, trials) > 0 }
   claim if result.verdict is :adopted { keeps_limits(approaches, trials) }
-  claim result.approaches.size == approaches.size
+  claim describes(result, approaches, trials)
 
   reports = List.filled_by(approaches.size, at => judge_approach(approaches[at].road, trials, at))
 
@@ -100,12 +143,16 @@ pub fn judge(approaches: [Approach], trials: [Trial]) -> Report {
 fn judge_approach(road: Road, trials: [Trial], at: Size) -> ApproachReport {
   proved require 2 <= trials.size <= max_trials
   proved require every trial in trials { at < trial.baseline.size and at < trial.candidate.size }
-  claim if road is :side(limit) and 1 <= limit <= 1_000_000 and not result.is_over_limit {
+  proved require if road is :side(limit) { 1 <= limit <= 1_000_000 }
+  claim describes_approach(result, road, trials, at)
+  claim if road is :side(limit) and not result.is_over_limit {
     trials.sum(trial => trial.candidate.get(at) else 0) <= limit * 1000 * trials.size
   }
 
   before = trials.map(trial => Sample(trial.baseline[at]))
   after = trials.map(trial => Sample(trial.candidate[at]))
+  prove before == delays_before(trials, at)
+  prove after == delays_after(trials, at)
   ApproachReport {
     delay: change(before, after, 1000),
     is_over_limit: road is :side(limit) and not is_clearly_within(after, limit),
@@ -116,8 +163,10 @@ fn judge_approach(road: Road, trials: [Trial], at: Size) -> ApproachReport {
 fn change(before: [Sample], after: [Sample], scale: Scale) -> Change {
   proved require 2 <= before.size <= max_trials and after.size == before.size
   proved require every delay in before { delay >= 0 }, every delay in after { delay >= 0 }
+  claim summarizes(result, before, after, scale)
 
   gains = List.filled_by(before.size, at => Sample(before[at] - after[at]))
+  prove gains == range_list(0, before.size).map(at => before[at] - after[at])
   Change {
     existing: mean(before, scale),
     challenger: mean(after, scale),
@@ -128,9 +177,13 @@ fn change(before: [Sample], after: [Sample], scale: Scale) -> Change {
 
 // A search ends close to a limit, so a mean that's only just under it would often be luck.
 fn is_clearly_within(delays: [Sample], limit: Int) -> Bool {
-  proved require 2 <= delays.size <= max_trials
+  proved require 2 <= delays.size <= max_trials and 1 <= limit <= 1_000_000
   proved require every delay in delays { 0 <= delay <= 1_000_000_000 }
-  claim if result and 1 <= limit <= 1_000_000 { delays.sum() <= limit * 1000 * delays.size }
+  claim if result { delays.sum() <= limit * 1000 * delays.size }
 
-  mean(delays, 1000) + margin_of_error(delays, 1000) <= F64(limit)
+  center = mean(delays, 1000)
+  highest = center + margin_of_error(delays, 1000)
+  prove if highest <= F64(limit) { center <= F64(limit) }
+  proof rounding_keeps_order(delays.sum(), delays.size * 1000, limit)
+  highest <= F64(limit)
 }

@@ -8,6 +8,31 @@ pub const max_samples = 1_000_000
 pub type Sample = i128 where -(1 << 98) <= it <= 1 << 98
 pub type Scale = i128 where 1 <= it <= 1 << 98
 
+// A claim's numbers have no limit, but only one that fits in an i128 can be converted.
+spec fn to_float(number: Int) -> F64 {
+  if -(1 << 126) <= number <= 1 << 126 { F64(number) } else { F64.nan() }
+}
+
+pub spec fn average(samples: [Int], scale: Int) -> F64 {
+  to_float(samples.sum()) / to_float(samples.size * scale)
+}
+
+spec fn deviations(samples: [Int], scale: Int) -> [F64] {
+  samples.map(sample => to_float(sample) / to_float(scale) - average(samples, scale))
+}
+
+pub spec fn student_margin(samples: [Int], scale: Int) -> F64 {
+  opaque
+  if not 2 <= samples.size <= max_samples { return F64.nan() }
+  variance = sum_of_squares(deviations(samples, scale)) / F64(samples.size - 1)
+  critical_t(samples.size - 1) * (variance / F64(samples.size)).sqrt()
+}
+
+spec fn sum_of_squares(values: [F64]) -> F64 {
+  last = values.last() else return 0.0
+  sum_of_squares(values[..values.size - 1]) + last * last
+}
+
 pub fn sum(samples: [Sample]) -> i128 {
   proved require samples.size <= max_samples
   claim result == samples.sum()
@@ -25,18 +50,29 @@ pub fn sum(samples: [Sample]) -> i128 {
 
 pub fn mean(samples: [Sample], scale: Scale) -> F64 {
   proved require samples.size <= max_samples
+  claim identical(result, average(samples, scale))
 
   F64(sum(samples)) / F64(samples.size * scale)
+}
+
+// Rounding can't hide which side of a whole number of seconds an average of milliseconds is on.
+pub proof fn rounding_keeps_order(total: Int, divisor: Int, seconds: Int) {
+  require -1_000_000_000_000_000 <= total <= 1_000_000_000_000_000
+  require 1 <= divisor <= 1_000_000_000, 0 <= seconds <= 1_000_000
+  claim if total > seconds * divisor { to_float(total) / to_float(divisor) > F64(seconds) }
+  claim if total < seconds * divisor { to_float(total) / to_float(divisor) < F64(seconds) }
 }
 
 // Returns half the width of the 95% confidence interval for the samples' mean, by Student's t.
 pub fn margin_of_error(samples: [Sample], scale: Scale) -> F64 {
   proved require 2 <= samples.size <= max_samples
+  claim identical(result, student_margin(samples, scale))
   claim not result < 0.0
 
   center = mean(samples, scale)
   var squares = 0.0
-  for sample in samples {
+  for done, sample in samples {
+    invariant identical(squares, sum_of_squares(deviations(samples, scale)[..done]))
     invariant not squares < 0.0
 
     deviation = F64(sample) / F64(scale) - center
