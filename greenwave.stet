@@ -5,7 +5,7 @@ must not panic
 
 import ./src/approach { Approach, ApproachProblem, are_usable, check_approaches }
 import ./src/plan { Plan, PlanProblem, is_legal, is_safe_retiming }
-import ./src/report { Report, describes, judge, keeps_limits, max_trials, saving }
+import ./src/report { Report, describes, due_verdict, judge, keeps_limits, max_trials, saving }
 import ./src/search { search }
 import ./src/trial { RunProblem, Simulator, Trial, covers, run_trial, was_run, were_replies_good }
 
@@ -94,11 +94,18 @@ export fn tune(existing: Plan, approaches: [Approach], options: Options) -> Outc
   // The report shows what those trials measured.
   claim if succeeds { describes(result.report, approaches, result.trials) }
 
-  // The plan only changes if it won those trials, within the side roads' limits.
+  // The challenger is adopted exactly when it won them by more than the margin of error, with no
+  // side road flagged.
+  claim if succeeds {
+    due = due_verdict(result.report, approaches, result.trials)
+    result.report.verdict == if result.challenger == existing { :same_plan } else { due }
+  }
+
   claim if succeeds {
     result.plan == if result.report.verdict is :adopted { result.challenger } else { existing }
   }
 
+  // Whatever the margins are, a new plan never did worse overall or broke a side road's limit.
   claim if succeeds and result.plan != existing {
     saving(approaches, result.trials) > 0 and keeps_limits(approaches, result.trials)
   }

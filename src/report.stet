@@ -109,6 +109,13 @@ pub spec fn keeps_limits(approaches: [Approach], trials: [Trial]) -> Bool {
   }
 }
 
+// The verdict that a report's numbers call for, if the two plans differ.
+pub spec fn due_verdict(report: Report, approaches: [Approach], trials: [Trial]) -> Verdict {
+  if any shown in report.approaches { shown.is_over_limit } { return :over_limit }
+  beats = saving(approaches, trials) > 0 and report.overall.gain > report.overall.margin
+  if beats { :adopted } else { :no_clear_gain }
+}
+
 spec fn are_complete(trials: [Trial], approaches: [Approach]) -> Bool {
   2 <= trials.size <= max_trials and every trial in trials { covers(trial, approaches.size) }
 }
@@ -118,6 +125,7 @@ pub fn judge(approaches: [Approach], trials: [Trial]) -> Report {
   claim if result.verdict is :adopted { saving(approaches, trials) > 0 }
   claim if result.verdict is :adopted { keeps_limits(approaches, trials) }
   claim describes(result, approaches, trials)
+  claim result.verdict == due_verdict(result, approaches, trials)
 
   reports = List.filled_by(approaches.size, at => judge_approach(approaches[at].road, trials, at))
 

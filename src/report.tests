@@ -33,6 +33,30 @@ test "a gain that could be noise isn't enough" {
   expect (report.overall.margin - 4.303 * 3.0 / 3.0.sqrt()).abs() < 1e-9
 }
 
+test "a gain has to pass its margin, if only by a millisecond" {
+  // Two gains that are 2 seconds apart have a margin of 12.706 seconds.
+  (gain, verdict) = each((12_705, Verdict.no_clear_gain), (12_707, Verdict.adopted))
+  trials = [gain - 1000, gain + 1000].map(delay => {
+    Trial { seed: 0, baseline: [delay], candidate: [0] }
+  })
+
+  expect judge([roads[0]], trials).verdict == verdict
+}
+
+test "a side road's margin is that of its own delay, and not of its gain" {
+  // The gain never varies, and the delay has a margin of 12.706 seconds under a limit of 45.
+  (center, verdict) = each((32_293, Verdict.adopted), (32_295, Verdict.over_limit))
+  trials = [center - 1000, center + 1000].map(delay => {
+    Trial { seed: 0, baseline: [delay + 500], candidate: [delay] }
+  })
+
+  expect judge([roads[1]], trials).verdict == verdict
+}
+
+test "a broken limit is reported ahead of a loss" {
+  expect judged([[40, 20, 50, 46], [40, 20, 50, 46]]).verdict == :over_limit
+}
+
 test "a small gain on every seed is enough, however much the seeds differ" {
   expect judged([[20, 20, 19, 20], [90, 20, 89, 20], [300, 20, 299, 20]]).verdict == :adopted
 }
