@@ -104,9 +104,19 @@ pub spec fn saving(approaches: [Approach], trials: [Trial]) -> Int {
 pub spec fn keeps_limits(approaches: [Approach], trials: [Trial]) -> Bool {
   every at, approach in approaches {
     if approach.road is :side(limit) {
-      trials.sum(trial => trial.candidate.get(at) else 0) <= limit * 1000 * trials.size
+      delays_after(trials, at).sum() <= limit * 1000 * trials.size
     }
   }
+}
+
+// Says, without any formula, that an approach's report doesn't mislead. A loss is shown as a loss
+// and a gain as a gain, and a side road that's over its limit on average is always flagged.
+pub spec fn is_honest(shown: ApproachReport, road: Road, trials: [Trial], at: Int) -> Bool {
+  before = delays_before(trials, at).sum()
+  after = delays_after(trials, at).sum()
+  (shown.delay.gain < 0.0) == (after > before)
+    and (shown.delay.gain > 0.0) == (after < before)
+    and if road is :side(limit) and after > limit * 1000 * trials.size { shown.is_over_limit }
 }
 
 // The verdict that a report's numbers call for, if the two plans differ.
@@ -125,6 +135,7 @@ pub fn judge(approaches: [Approach], trials: [Trial]) -> Report {
   claim if result.verdict is :adopted { saving(approaches, trials) > 0 }
   claim if result.verdict is :adopted { keeps_limits(approaches, trials) }
   claim describes(result, approaches, trials)
+  claim every at, shown in result.approaches { is_honest(shown, approaches[at].road, trials, at) }
   claim result.verdict == due_verdict(result, approaches, trials)
 
   reports = List.filled_by(approaches.size, at => judge_approach(approaches[at].road, trials, at))
@@ -153,14 +164,16 @@ fn judge_approach(road: Road, trials: [Trial], at: Size) -> ApproachReport {
   proved require every trial in trials { at < trial.baseline.size and at < trial.candidate.size }
   proved require if road is :side(limit) { 1 <= limit <= 1_000_000 }
   claim describes_approach(result, road, trials, at)
-  claim if road is :side(limit) and not result.is_over_limit {
-    trials.sum(trial => trial.candidate.get(at) else 0) <= limit * 1000 * trials.size
-  }
+  claim is_honest(result, road, trials, at)
 
   before = trials.map(trial => Sample(trial.baseline[at]))
   after = trials.map(trial => Sample(trial.candidate[at]))
   prove before == delays_before(trials, at)
   prove after == delays_after(trials, at)
+  prove every delay in before { 0 <= delay <= 1_000_000_000 }
+  prove every delay in after { 0 <= delay <= 1_000_000_000 }
+  prove 0 <= before.sum() <= 1_000_000_000_000_000
+  prove 0 <= after.sum() <= 1_000_000_000_000_000
   ApproachReport {
     delay: change(before, after, 1000),
     is_over_limit: road is :side(limit) and not is_clearly_within(after, limit),
@@ -173,8 +186,17 @@ fn change(before: [Sample], after: [Sample], scale: Scale) -> Change {
   proved require every delay in before { delay >= 0 }, every delay in after { delay >= 0 }
   claim summarizes(result, before, after, scale)
 
+  // One approach's sums are always this small.
+  spec saved = before.sum() - after.sum()
+  spec is_small = scale == 1000 and -1_000_000_000_000_000 <= saved <= 1_000_000_000_000_000
+  claim if is_small {
+    (result.gain < 0.0) == (saved < 0) and (result.gain > 0.0) == (saved > 0)
+  }
+
   gains = List.filled_by(before.size, at => Sample(before[at] - after[at]))
   prove gains == range_list(0, before.size).map(at => before[at] - after[at])
+  prove gains.sum() == saved
+  proof if is_small { rounding_keeps_order(gains.sum(), gains.size * scale, 0) }
   Change {
     existing: mean(before, scale),
     challenger: mean(after, scale),
