@@ -1,3 +1,5 @@
+import random
+
 // The main road has three times the side road's traffic.
 const roads = [
   Approach { road: :main, vehicles_per_hour: 900 },
@@ -108,4 +110,92 @@ test "a steady gain on a quiet road isn't lost beside jammed ones" {
   jams = List<Milliseconds>.filled(40, 1_000_000_000)
   trial = Trial { seed: 0, baseline: jams + [1], candidate: jams + [0] }
   expect judge(approaches, [trial, trial]).verdict == :adopted
+}
+
+// A plain version of the report, in floats. It shares nothing with the code or its claims, has its
+// own values of Student's t, and gets the variance from the differences between pairs of samples.
+fn plain_mean(samples: [F64]) -> F64 { samples.sum() / F64(samples.size) }
+
+fn plain_margin(samples: [F64]) -> F64 {
+  count = F64(samples.size)
+  variance = samples.sum(a => samples.sum(b => (a - b) * (a - b))) / (2.0 * count * (count - 1.0))
+  [12.706, 4.303, 3.182, 2.776, 2.571][samples.size - 2] * (variance / count).sqrt()
+}
+
+fn plain_change(before: [F64], after: [F64]) -> Change {
+  Change {
+    existing: plain_mean(before),
+    challenger: plain_mean(after),
+    gain: plain_mean(before) - plain_mean(after),
+    margin: plain_margin(List.filled_by(before.size, at => before[at] - after[at])),
+  }
+}
+
+fn plain_overall(approaches: [Approach], delays: [Milliseconds]) -> F64 {
+  traffic = approaches.map(approach => F64(approach.vehicles_per_hour))
+  List.filled_by(delays.size, at => traffic[at] / traffic.sum() * F64(delays[at]) / 1000.0).sum()
+}
+
+fn is_near(a: F64, b: F64) -> Bool { (a - b).abs() <= 1e-7 }
+
+fn agree(a: Change, b: Change) -> Bool {
+  is_near(a.existing, b.existing)
+    and is_near(a.challenger, b.challenger)
+    and is_near(a.gain, b.gain)
+    and is_near(a.margin, b.margin)
+}
+
+// Draws delays of up to about `longest` seconds, with limits and gains that could go either way.
+fn random_case(edit rng: random.Rng, longest: Int) -> (List<Approach>, List<Trial>) {
+  approaches = List.filled_by(1 + rng.below(4), at => Approach {
+    road: if rng.chance(0.5) { :main } else { :side(1 + rng.below(longest)) },
+    vehicles_per_hour: if at > 0 and rng.chance(0.2) { 0 } else { 1 + rng.below(1_000_000) },
+  })
+
+  extra = rng.below(500 * longest)
+  trials = List.filled_by(2 + rng.below(5), seed => Trial {
+    seed,
+    baseline: approaches.map(_ => Milliseconds(extra + rng.below(500 * longest))),
+    candidate: approaches.map(_ => Milliseconds(rng.below(500 * longest))),
+  })
+
+  (approaches, trials)
+}
+
+test "the report and its verdict agree with a plain version" (seed: Int) {
+  var rng = random.new(seed), verdicts = Set<Verdict>()
+  for attempt in 0..200 {
+    (approaches, trials) = random_case(edit rng, [1, 60, 1_000_000][attempt % 3])
+    report = judge(approaches, trials)
+
+    overall = plain_change(
+      trials.map(trial => plain_overall(approaches, trial.baseline)),
+      trials.map(trial => plain_overall(approaches, trial.candidate)),
+    )
+
+    expect agree(report.overall, overall)
+
+    // Where the plain version's rounding could decide, the examples above give the answer.
+    var verdict: Verdict = if overall.gain > overall.margin { :adopted } else { :no_clear_gain }
+    var is_tied = is_near(overall.gain, overall.margin)
+    for at, approach in approaches {
+      before = trials.map(trial => F64(trial.baseline[at]) / 1000.0)
+      after = trials.map(trial => F64(trial.candidate[at]) / 1000.0)
+      expect agree(report.approaches[at].delay, plain_change(before, after))
+
+      highest = plain_mean(after) + plain_margin(after)
+      limit = if approach.road is :side(seconds) { F64(seconds) } else { F64.infinity() }
+      if highest > limit { verdict = :over_limit }
+      if is_near(highest, limit) {
+        is_tied = true
+      } else {
+        expect report.approaches[at].is_over_limit == (highest > limit)
+      }
+    }
+
+    expect is_tied or report.verdict == verdict
+    verdicts.add(report.verdict)
+  }
+
+  expect verdicts.size == 3
 }
