@@ -24,6 +24,14 @@ test "an offset goes round the cycle, in either direction" {
   expect repaired_offset(each(89.6, 90.0, -0.4)) == 0
 }
 
+test "every offset comes back to itself after any number of cycles" (laps: i32) {
+  for offset in 0..90 {
+    for fraction in [-0.49, 0.0, 0.49] {
+      expect repaired_offset(F64(offset + 90 * Int(laps)) + fraction) == offset
+    }
+  }
+}
+
 test "the first offset stays as it was, whatever is proposed" (offset: F64) {
   existing = Plan { cycle: 90, junctions: [junction(17, [40, 40])] }
   expect repair([Timing { offset, greens: [40.0, 40.0] }], existing) == existing

@@ -1,5 +1,7 @@
 import ./approach { overall_delay }
+import ./plan { Junction, Phase }
 import ./samples { FakeRoad, approaches_of, even_plan, junction }
+import ./trial { Reply }
 
 const no_limit = 10_000
 
@@ -76,4 +78,52 @@ test "nothing moves if every plan does the same" {
   existing = even_plan([0, 30])
   for _ in 0..20 { Simulator.run.answer_next(:delays([5.0, 5.0, 5.0, 5.0])) }
   expect search(existing, approaches_of(existing, no_limit), 10, 0) == existing
+}
+
+// Rewards a long first green on one seed, and finds all plans alike on the others.
+type OneClue { seed: Int }
+
+OneClue is Simulator {
+  fn run(self, plan: Plan, seed: Int) -> Reply {
+    red = plan.cycle - plan.junctions[0].phases[0].green
+    :delays(List.filled(2 * plan.junctions.size, if seed == @seed { F64(red) } else { 1.0 }))
+  }
+}
+
+test "the challenger is the search's average over its last quarter" {
+  // The search takes one step, in this round of forty. A long cycle makes the step easy to measure.
+  (round, share) = each((20, 1.0), (30, 1.0), (31, 0.9), (38, 0.2))
+  existing = Plan { cycle: 9010, junctions: [junction(0, [4500, 4500])] }
+  with Simulator = OneClue { seed: round } {
+    found = search(existing, approaches_of(existing, no_limit), 40, 0)
+
+    greens = Simulator.run.calls.map(call => call.args.plan.junctions[0].phases[0].green)
+    step = F64(greens[78] + greens[79]) / 2.0 - 4500.0
+    expect step > 100.0
+    expect (F64(found.junctions[0].phases[0].green - 4500) - share * step).abs() <= 1.0
+  }
+}
+
+test "on the shortest of cycles, no nudge is rounded away" with Simulator = OneClue { seed: -1 } {
+  phases = List.filled(2, Phase { green: 2, min_green: 1, clearance: 0 })
+  existing = Plan { cycle: 4, junctions: List.filled(2, Junction { offset: 0, phases }) }
+  _ = search(existing, approaches_of(existing, no_limit), 20, 0)
+
+  for call in Simulator.run.calls {
+    second = call.args.plan.junctions[1]
+    expect second.offset != 0 and second.phases != phases
+  }
+}
+
+fn plans_tried(first_seed: Int) -> List<Plan> {
+  existing = even_plan([0, 30])
+  with Simulator = OneClue { seed: first_seed + 5 } {
+    _ = search(existing, approaches_of(existing, no_limit), 20, first_seed) catch e { panic("{e}") }
+    Simulator.run.calls.last_items(40).map(call => call.args.plan)
+  }
+}
+
+test "the first seed decides the nudges" {
+  expect plans_tried(7) == plans_tried(7)
+  expect plans_tried(7) != plans_tried(8)
 }
