@@ -60,7 +60,7 @@ export fn Problem.message(self) -> Text {
 
 spec fn are_valid(options: Options) -> Bool {
   options.rounds >= 1
-    and 2 <= options.confirmation_seeds <= max_trials
+    and 2 <= options.confirmation_seeds <= 1_000_000
     and options.first_seed + options.rounds + options.confirmation_seeds <= Int.max_value()
 }
 

@@ -33,10 +33,11 @@ ApproachProblem is Shown {
   }
 }
 
+// The limits are written out, so that a slip in one of the code's constants breaks a proof.
 pub spec fn are_usable(approaches: [Approach]) -> Bool {
   (any approach in approaches { approach.vehicles_per_hour > 0 }) and every approach in approaches {
-    0 <= approach.vehicles_per_hour <= max_vehicles_per_hour
-      and if approach.road is :side(limit) { 1 <= limit <= max_delay_seconds }
+    0 <= approach.vehicles_per_hour <= 1_000_000
+      and if approach.road is :side(limit) { 1 <= limit <= 1_000_000 }
   }
 }
 
