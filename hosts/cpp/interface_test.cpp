@@ -53,14 +53,40 @@ void test_kept_outcome() {
   CHECK(outcome.challenger.junctions[0].phases[0].green == 50);
 }
 
+// The challenger saves the main road 100 seconds on one confirmation seed, and 10 on the other.
+void test_gain_within_its_margin() {
+  auto simulate = [](const Plan &plan, int64_t seed) {
+    auto delays = favoring(50)(plan, 0);
+    if (seed == 701) delays[0] /= 10;
+    return delays;
+  };
+
+  Outcome outcome = tune(existing, approaches, simulate, {100, 2, 600});
+  CHECK(outcome.verdict == Verdict::no_clear_gain);
+  CHECK(numbers_of(outcome.plan) == numbers_of(existing));
+  CHECK(outcome.approaches[0].delay.gain == 55 && outcome.overall.gain == 49.5);
+  CHECK(std::abs(outcome.approaches[0].delay.margin - 12.706 * 45) < 1e-9);
+  CHECK(std::abs(outcome.overall.margin - 12.706 * 40.5) < 1e-9);
+}
+
+void test_plan_with_no_spare_time() {
+  Plan tight{37, {{17, {{12, 12, 4}, {15, 15, 6}}}}};
+  Outcome outcome = tune(tight, approaches, favoring(50));
+  CHECK(outcome.verdict == Verdict::same_plan);
+  CHECK(numbers_of(outcome.challenger) == numbers_of(tight));
+  CHECK(outcome.trials.size() == 30 && outcome.next_seed == 231);
+}
+
 void test_errors() {
   CHECK(error_of({90, {}}, approaches, {1, 1}) == "the plan has no junctions");
   CHECK(error_of({90, {{0, {}}}}, approaches, {1, 1}) ==
         "the phases of junctions[0] don't add up to the cycle");
   CHECK(error_of(existing, {}, {}) == "no approach has any traffic");
   CHECK(error_of(existing, approaches, {}) == "on seed 1, there wasn't one delay for each approach");
-  CHECK(error_of(existing, approaches, {1, NAN}) ==
-        "on seed 1, a delay wasn't a number from 0 to 1000000 seconds");
+  for (double delay : {double(NAN), -0.0004, 1'000'000.0004}) {
+    CHECK(error_of(existing, approaches, {1, delay}) ==
+          "on seed 1, a delay wasn't a number from 0 to 1000000 seconds");
+  }
 }
 
 void test_simulator_throws() {
@@ -99,6 +125,8 @@ void test_tuning_inside_a_run() {
 int main() {
   test_adopted_outcome();
   test_kept_outcome();
+  test_gain_within_its_margin();
+  test_plan_with_no_spare_time();
   test_errors();
   test_simulator_throws();
   test_threads_keep_their_own_simulators();
