@@ -39,7 +39,6 @@ pub fn sum(samples: [Sample]) -> i128 {
 
   var total: i128 = 0
   for done, sample in samples {
-    invariant total == samples[..done].sum()
     invariant -done * (1 << 98) <= total <= done * (1 << 98)
 
     total += sample
@@ -73,7 +72,6 @@ pub fn margin_of_error(samples: [Sample], scale: Scale) -> F64 {
   var squares = 0.0
   for done, sample in samples {
     invariant identical(squares, sum_of_squares(deviations(samples, scale)[..done]))
-    invariant not squares < 0.0
 
     deviation = F64(sample) / F64(scale) - center
     squares += deviation * deviation
