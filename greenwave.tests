@@ -120,11 +120,10 @@ test "bad input is explained, and nothing is run" {
 }
 
 test Problem.message {
-  :plan(:missing_minimum(2))          => "junctions[2] has a minimum green of less than a second"
-  :plan(:green_below_minimum(2))      => "junctions[2] has a green that's shorter than its minimum"
-  :plan(:negative_clearance(2))       => "junctions[2] has a negative clearance time"
-  :approaches(:impossible_traffic(2)) => "approaches[2] has to have from 0 to 1000000 vehicles an hour"
-  :run(:stopped(7))                   => "the simulator stopped on seed 7"
+  :plan(:missing_minimum(2))     => "junctions[2] has a minimum green of less than a second"
+  :plan(:green_below_minimum(2)) => "junctions[2] has a green that's shorter than its minimum"
+  :plan(:negative_clearance(2))  => "junctions[2] has a negative clearance time"
+  :run(:stopped(7))              => "the simulator stopped on seed 7"
 }
 
 // A phase's minimum, the green that it has beyond that, and its clearance.

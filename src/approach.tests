@@ -14,3 +14,8 @@ test "impossible traffic and limits are refused" {
   limit = Approach { road: :side(each(0, 1_000_001)), vehicles_per_hour: 100 }
   expect check_approaches([busy_road, limit]) fails :impossible_limit(1)
 }
+
+test "a refusal gives the range of traffic" {
+  expect "{ApproachProblem.impossible_traffic(2)}"
+    == "approaches[2] has to have from 0 to 1000000 vehicles an hour"
+}

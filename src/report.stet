@@ -83,12 +83,9 @@ spec fn describes_approach(shown: ApproachReport, road: Road, trials: [Trial], a
 // Says that every number and flag in the report is what the trials measured.
 pub spec fn describes(report: Report, approaches: [Approach], trials: [Trial]) -> Bool {
   scale = approaches.sum(approach => approach.vehicles_per_hour) * 1000
-  summarizes(
-    report.overall,
-    waits_before(approaches, trials),
-    waits_after(approaches, trials),
-    scale,
-  )
+  before = waits_before(approaches, trials)
+  after = waits_after(approaches, trials)
+  summarizes(report.overall, before, after, scale)
     and report.approaches.size == approaches.size
     and every at, shown in report.approaches {
       describes_approach(shown, approaches[at].road, trials, at)
@@ -146,7 +143,7 @@ pub fn judge(approaches: [Approach], trials: [Trial]) -> Report {
   prove after == waits_after(approaches, trials)
   overall = change(before, after, total_traffic(approaches) * 1000)
 
-  // The exact sum is asked too, so that rounding can never pass a tie off as a gain.
+  // The exact sums are compared too, since the prover can't follow so large a sum into a float.
   is_better = overall.gain > overall.margin and sum(before) > sum(after)
   verdict: Verdict = if reports.any(report => report.is_over_limit) {
     :over_limit
