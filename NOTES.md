@@ -18,10 +18,11 @@
 ## Other rules
 - The cycle and the order of the phases never change. Nor does the first junction's offset, which is the reference for the rest.
 - A minimum green has to be at least a second, so no phase can be tuned away.
+- A side road's limit is tested with the margin of its delay under the challenger. That margin isn't in the report, whose margins are those of the gains.
 - The search aims for 90% of each side road's limit, to leave room for the margin of error.
 - There's one challenger, the search's average over its last quarter, and it's confirmed once.
 - If the challenger is the existing plan, it's still measured, and the verdict is `same_plan`. Otherwise `over_limit` comes before `no_clear_gain`.
 - Seeds are consecutive from `first_seed`, which also seeds the nudges. So the same input and the same replies give the same outcome.
-- A run that fails, or that reports the wrong number of delays or one that isn't from 0 to 1,000,000 seconds, ends the tuning with no outcome. It's never skipped or retried, since that would favor plans that jam.
+- A run that fails, or that reports the wrong number of delays or one that isn't from 0 to 1,000,000 seconds, ends the tuning with no outcome. The range applies before a delay is rounded to milliseconds. A run is never skipped or retried, since that would favor plans that jam.
 - An approach has 0 to 1,000,000 vehicles an hour, and at least one has some. A delay limit is 1 to 1,000,000 whole seconds, and holds even on a road with no traffic.
 - There's at least one round, and from 2 to 1,000,000 confirmation seeds.

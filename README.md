@@ -68,16 +68,23 @@ hosts/cpp/greenwave.hpp has the whole interface, and NOTES.md has the finer rule
 
 For any input, and whatever the simulator reports:
 
-- Every plan that's tested or returned has your cycle, pedestrian minimums and clearance times. No green is under its minimum, each junction's phases add up exactly to the cycle, and each offset is within it.
-- The simulator is only run for a trial of two plans, which both get the same seed.
-- The confirmation trials hold the simulator's delays for your plan and the challenger, on seeds that the search never used. Rounding those delays to milliseconds is only tested.
-- You get your existing plan back unless, over those trials, the challenger had less delay weighted by traffic, and no side road's average was over its limit.
-- Bad input is refused before any run, good input is never refused, and the library doesn't panic.
+- **Plans.** Every plan that's tested or returned has your cycle, pedestrian minimums and clearance times, and your first junction's offset. No green is under its minimum, each junction's phases add up exactly to the cycle, and each offset is within it.
+- **Seeds.** They're consecutive from `first_seed`, and each is used for one trial of two plans. No run is skipped or retried.
+- **Trials.** The confirmation trials hold the simulator's delays for your plan and the challenger, to the nearest millisecond, on seeds that the search never used.
+- **The report.** Each delay and gain, overall and for each approach, is the average over those trials, and each margin is Student's formula applied to the gain on each seed. `is_over_limit` is set unless a side road's average delay under the challenger, plus that average's own margin, is within its limit. It's set in no other case.
+- **Nothing is hidden.** An approach's gain is negative exactly when it lost, and positive exactly when it gained, even by a millisecond. A side road whose average is over its limit is always flagged.
+- **The verdict.** A challenger is adopted exactly when it differs from your plan, no side road is flagged, and it had less delay weighted by traffic, by more than the margin. You then get the challenger, and otherwise your own plan.
+- **Refusals.** Bad input is refused before any run. With good input you get an outcome, unless a run fails, or reports the wrong number of delays or one that isn't from 0 to 1,000,000 seconds. Then nothing more is run, and there's no outcome.
+- The library doesn't panic, and it finishes if each run does.
+
+The proofs stop at the C interface, and assume that memory doesn't run out. Sums of delays are exact, but dividing them and working out a margin use floating point. The proofs say which formula is used, and not how small its rounding error is.
 
 ## What's only tested
 
-- That the search finds good plans, and that a clear winner is adopted. It's a local search, so it may miss the best plan.
+- That the search finds good plans. One that always returned your plan would keep every proof. It's a local search, so it may miss the best plan.
+- How the search uses its trials: that it scores the two plans of one seed against each other, aims for 90% of each limit, averages its last quarter, and repeats for the same seed.
 - That a repaired plan is close to its proposal, and that offsets wrap the right way.
-- Which of the simulator's replies are refused as impossible.
-- The margins of error, and the averages, gains and losses in the report.
+- That a margin gives 95% confidence. The claims share the code's values of Student's t, which are only proved to be from 1.96 to 12.706. Tests check those by integration, and the margins on simulated noise.
+- That the report's rounding is small. It agrees with a separate, plain version to a ten-millionth of a second.
+- Which problem a refusal names, and its message.
 - The C++ wrapper. test/hosts.sh builds and runs its tests.
