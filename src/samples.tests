@@ -42,7 +42,7 @@ pub data FakeRoad {
 }
 
 pub FakeRoad is Simulator {
-  fn run(edit self, plan: Plan, seed: Int) -> Reply {
+  pub fn run(edit self, plan: Plan, seed: Int) -> Reply {
     @runs += 1
     var traffic = random.new(seed), chance = random.stream(seed, @runs), delays = List<F64>()
     shared_delay = @seed_noise * traffic.float()

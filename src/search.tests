@@ -29,13 +29,39 @@ fn true_delay(plan: Plan) -> F64 {
   }
 }
 
+fn least_delay() -> F64 {
+  junctions = [7, 37, 67, 7].map(offset => junction(offset, [50, 30]))
+  true_delay(Plan { cycle: 90, junctions })
+}
+
 test "a short search gets within 1% of the least delay" with Simulator = FakeRoad {} {
   existing = even_plan([7, 7, 7, 7])
   found = search(existing, approaches_of(existing, no_limit), 200, each(0..10) * 1000)
 
-  best = Plan { cycle: 90, junctions: [7, 37, 67, 7].map(offset => junction(offset, [50, 30])) }
-  expect true_delay(found) < 1.01 * true_delay(best)
-    and 1.4 * true_delay(best) < true_delay(existing)
+  expect true_delay(found) < 1.01 * least_delay() and 1.4 * least_delay() < true_delay(existing)
+}
+
+// A FakeRoad on which one approach has a freak delay in one run, whatever the plan.
+type FreakRun { number: Int, approach: Int, delay: F64, road: FakeRoad = FakeRoad {} }
+
+FreakRun is Simulator {
+  fn run(edit self, plan: Plan, seed: Int) -> Reply {
+    var reply = @road.run(plan, seed)
+    if @road.runs == @number and edit reply is :delays(delays) { delays[@approach] = @delay }
+    reply
+  }
+}
+
+fn delay_despite(take freak: FreakRun) -> F64 {
+  existing = even_plan([7, 7, 7, 7])
+  with Simulator = take freak {
+    true_delay(search(existing, approaches_of(existing, no_limit), 200, 0))
+  }
+}
+
+test "one gridlocked run doesn't stall the search" {
+  gridlock = FreakRun { number: 4, approach: 2, delay: 999_999.0 }
+  expect delay_despite(gridlock) < 1.01 * least_delay()
 }
 
 test "an offset crosses the end of the cycle, and can settle on it" {
