@@ -64,6 +64,15 @@ test "one gridlocked run doesn't stall the search" {
   expect delay_despite(gridlock) < 1.01 * least_delay()
 }
 
+// Among this many searches, a few miss by just over 1% even with no freak run.
+test "a short search gets within 2% despite any one freak run" {
+  approach = each(2, 5)
+  delay = each(0.0, 1800.0, 1_000_000.0)
+  for number in 1..=400 {
+    expect delay_despite(FreakRun { number, approach, delay }) < 1.02 * least_delay()
+  }
+}
+
 test "an offset crosses the end of the cycle, and can settle on it" {
   (start, best) = each((80, 10), (10, 80), (20, 0), (70, 0))
   existing = even_plan([0, start])
