@@ -30,7 +30,7 @@ pub fn search(existing: Plan, approaches: [Approach], rounds: Int, first_seed: I
   claim succeeds == were_replies_good(approaches.size)
 
   var rng = random.new(first_seed), scorer = Scorer.new(approaches, existing.junctions.size)
-  var center = timings_of(existing), average = timings_of(existing), mean_square = 0.0
+  var center = timings_of(existing), average = timings_of(existing), gains = GainHistory {}
   first_averaged = rounds - rounds.ceil_div(4)
   for round in 0..rounds {
     progress = F64(round) / F64(rounds)
@@ -42,12 +42,9 @@ pub fn search(existing: Plan, approaches: [Approach], rounds: Int, first_seed: I
     gain = scorer.score(trial.baseline) - scorer.score(trial.candidate)
     scorer.update_prices(trial)
 
-    // Dividing by the typical gain makes the steps the same for a quiet road as for a jammed one.
-    // This round's gain is counted first, so a freak run can only cause a few steps' worth of harm.
-    mean_square += (gain * gain - mean_square) / F64(min(round + 1, memory_rounds))
-    if mean_square > 0.0 {
+    if gains.weigh(gain, round) is some(strength) {
       // The direction is taken after balancing, which undoes any nudge below a minimum.
-      step = step_size(existing, progress) * gain / mean_square.sqrt()
+      step = step_size(existing, progress) * strength
       center = moved(center, difference(ahead, behind, existing), step, existing)
     }
 
@@ -59,6 +56,25 @@ pub fn search(existing: Plan, approaches: [Approach], rounds: Int, first_seed: I
   }
 
   repair(average, existing)
+}
+
+type GainHistory { mean_square: F64 = 0.0, largest_square: F64 = 0.0 }
+
+// Records a round's gain, and returns it as a multiple of the typical gain, if there is one yet.
+// That makes the steps the same for a quiet road as for a jammed one.
+fn GainHistory.weigh(edit self, gain: F64, round: Int) -> F64? {
+  square = gain * gain
+  count = min(F64(round) + 1.0, F64(memory_rounds))
+
+  // This round's gain counts in full here, so even a freak run moves the search only a few steps.
+  typical = (@mean_square + (square - @mean_square) / count).sqrt()
+
+  // It's remembered as no more than the largest before it, or one freak run would stall the search.
+  // Jams that recur do shorten the later steps, which keeps the search from walking back into them.
+  @mean_square += (min(square, @largest_square) - @mean_square) / count
+  @largest_square = max(@largest_square, square)
+
+  if typical > 0.0 { gain / typical } else { none }
 }
 
 // The more timings there are, the less one round says about each, so the shorter its step is.

@@ -1,3 +1,4 @@
+import random
 import ./approach { overall_delay }
 import ./plan { Junction, Phase }
 import ./samples { FakeRoad, approaches_of, even_plan, junction }
@@ -71,6 +72,31 @@ test "a short search gets within 2% despite any one freak run" {
   for number in 1..=400 {
     expect delay_despite(FreakRun { number, approach, delay }) < 1.02 * least_delay()
   }
+}
+
+// A longer first green saves a little delay, but each second past 50 jams one more seed in forty.
+type JamProne {}
+
+JamProne is Simulator {
+  fn run(self, plan: Plan, seed: Int) -> Reply {
+    var traffic = random.new(seed)
+    green = plan.junctions[0].phases[0].green
+    is_jammed = traffic.below(40) < green - 50
+    :delays([if is_jammed { 1800.0 } else { F64(plan.cycle - green) / 3.0 }, 1.0])
+  }
+}
+
+test "the search usually stops short of plans that keep jamming" {
+  existing = even_plan([0])
+  var improved = 0
+  for attempt in 0..100 {
+    with Simulator = JamProne {} {
+      found = search(existing, approaches_of(existing, no_limit), 200, attempt * 1000)
+      if 40 < found.junctions[0].phases[0].green <= 50 { improved += 1 }
+    }
+  }
+
+  expect improved >= 80
 }
 
 test "an offset crosses the end of the cycle, and can settle on it" {
