@@ -16,6 +16,7 @@ run() {
 }
 
 run interface_test -fsanitize=address,undefined -fno-sanitize-recover=all
+run fiber_test -O2
 run road_test -O2
 
 run demo -O2 > $out/demo.txt
