@@ -16,8 +16,10 @@ run() {
 }
 
 run interface_test -fsanitize=address,undefined -fno-sanitize-recover=all
-run fiber_test -O2
 run road_test -O2
+
+# With -fPIC, a compiler may reuse a thread_local's address after its fiber has changed threads.
+run fiber_test -O2 -fPIC
 
 run demo -O2 > $out/demo.txt
 grep -q '^The challenger is adopted' $out/demo.txt

@@ -1,6 +1,11 @@
 // Tests tuning from fibers, whose simulators give way to each other in the middle of a run.
 #include <ucontext.h>
 
+#include <algorithm>
+#include <array>
+#include <random>
+#include <thread>
+
 #include "check.hpp"
 
 using namespace greenwave;
@@ -55,8 +60,23 @@ void test_two_fibers_take_turns() {
   }
 }
 
+// A scheduler may resume the fibers in any order, and on any thread.
+void test_any_schedule(unsigned seed) {
+  std::mt19937 chance(seed);
+  std::array fibers{Fiber(25), Fiber(35), Fiber(55)};
+  while (!std::all_of(fibers.begin(), fibers.end(), std::mem_fn(&Fiber::is_done))) {
+    Fiber &fiber = fibers[chance() % fibers.size()];
+    if (chance() % 4 == 0) {
+      std::thread([&] { fiber.resume(); }).join();
+    } else {
+      fiber.resume();
+    }
+  }
+}
+
 }  // namespace
 
 int main() {
   test_two_fibers_take_turns();
+  for (unsigned seed = 1; seed <= 10; seed++) test_any_schedule(seed);
 }
