@@ -18,6 +18,10 @@ struct Session {
 // The library calls the simulator through one global function, with no context.
 thread_local Session *current_session = nullptr;
 
+// This is repeated after each run, during which another tuning may have used the thread. It isn't
+// inlined, since the run may also have moved its fiber to another thread.
+[[gnu::noinline]] void make_current(Session &session) { current_session = &session; }
+
 template <class List>
 auto to_vector(const List &list) {
   return std::vector(list.data, list.data + list.size);
@@ -69,9 +73,8 @@ Outcome tune(Plan existing, std::vector<Approach> approaches, const Simulator &s
   greenwave_Plan plan{existing.cycle, {junctions.data(), junctions.size(), 0}};
 
   Session session{simulator, {}, nullptr};
-  Session *outer = std::exchange(current_session, &session);
+  make_current(session);
   auto result = greenwave_tune(&plan, {approaches.data(), approaches.size()}, &options);
-  current_session = outer;
 
   if (result.kind == greenwave_OutcomeOrProblem_failed) {
     if (session.thrown) std::rethrow_exception(session.thrown);
@@ -90,6 +93,7 @@ greenwave_Reply greenwave_Simulator_run(const greenwave_Plan *plan, int64_t seed
   auto &session = *greenwave::current_session;
   try {
     session.delays = session.simulator(greenwave::to_plan(*plan), seed);
+    greenwave::make_current(session);
     return {greenwave_Reply_delays, {{session.delays.data(), session.delays.size(), 0}}};
   } catch (...) {
     session.thrown = std::current_exception();
