@@ -120,6 +120,12 @@ void test_tuning_inside_a_run() {
         }) == 50);
 }
 
+// These braces compile, but they put the traffic where the kind of road belongs.
+void test_approach_written_as_numbers() {
+  CHECK(error_of(existing, {main_road(900), {{100, {}}, 60}}, {1, 1}) ==
+        "approaches[1] is neither a main road nor a side road");
+}
+
 }  // namespace
 
 int main() {
@@ -131,4 +137,5 @@ int main() {
   test_simulator_throws();
   test_threads_keep_their_own_simulators();
   test_tuning_inside_a_run();
+  test_approach_written_as_numbers();
 }
