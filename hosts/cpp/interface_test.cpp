@@ -126,6 +126,17 @@ void test_approach_written_as_numbers() {
         "approaches[1] is neither a main road nor a side road");
 }
 
+void test_every_kind_of_road() {
+  for (int kind = 0; kind <= UINT8_MAX; kind++) {
+    for (size_t at = 0; at < approaches.size(); at++) {
+      std::vector roads(approaches.size(), side_road(100, 60));
+      roads[at].road.kind = kind;
+      bool is_known = kind == greenwave_Road_main || kind == greenwave_Road_side;
+      CHECK((error_of(existing, roads, {1, 1}) == "no error") == is_known);
+    }
+  }
+}
+
 }  // namespace
 
 int main() {
@@ -138,4 +149,5 @@ int main() {
   test_threads_keep_their_own_simulators();
   test_tuning_inside_a_run();
   test_approach_written_as_numbers();
+  test_every_kind_of_road();
 }
