@@ -51,6 +51,15 @@ Error to_error(const greenwave_Problem &problem) {
   return Error(std::string(text.data, text.size));
 }
 
+// The library refuses any other bad input, but its C entry point aborts on an unknown kind.
+void check_kinds(const std::vector<Approach> &approaches) {
+  for (size_t at = 0; at < approaches.size(); at++) {
+    auto kind = approaches[at].road.kind;
+    if (kind == greenwave_Road_main || kind == greenwave_Road_side) continue;
+    throw Error("approaches[" + std::to_string(at) + "] is neither a main road nor a side road");
+  }
+}
+
 }  // namespace
 
 Approach main_road(int64_t vehicles_per_hour) {
@@ -65,6 +74,8 @@ Options default_options() { return greenwave_default_options(); }
 
 Outcome tune(Plan existing, std::vector<Approach> approaches, const Simulator &simulator,
              Options options) {
+  check_kinds(approaches);
+
   // A capacity of zero tells the library that a list is only lent to it.
   std::vector<greenwave_Junction> junctions;
   for (auto &junction : existing.junctions) {
