@@ -1,4 +1,5 @@
 // Tests that plans, delays and errors cross between C++ and the library intact.
+#include <cfenv>
 #include <cmath>
 #include <string>
 #include <thread>
@@ -137,6 +138,23 @@ void test_every_kind_of_road() {
   }
 }
 
+// Tells from the arithmetic how it's being rounded, since fegetround may read another register.
+int rounding_in_use() {
+  volatile double one = 1, tiny = 1e-30;
+  if (one + tiny > 1) return FE_UPWARD;
+  if (-one - tiny < -1) return FE_DOWNWARD;
+  return one - tiny < 1 ? FE_TOWARDZERO : FE_TONEAREST;
+}
+
+void test_simulator_rounds_as_its_caller_chose() {
+  std::fesetround(FE_UPWARD);
+  tuned_green([](const Plan &plan, int64_t seed) {
+    CHECK(rounding_in_use() == FE_UPWARD);
+    return favoring(50)(plan, seed);
+  });
+  std::fesetround(FE_TONEAREST);
+}
+
 }  // namespace
 
 int main() {
@@ -150,4 +168,5 @@ int main() {
   test_tuning_inside_a_run();
   test_approach_written_as_numbers();
   test_every_kind_of_road();
+  test_simulator_rounds_as_its_caller_chose();
 }
