@@ -155,6 +155,34 @@ void test_simulator_rounds_as_its_caller_chose() {
   std::fesetround(FE_TONEAREST);
 }
 
+// The mode passes from the caller to each run and back, as if there were no library in between. It
+// has no effect on the library's own arithmetic.
+void test_every_change_of_rounding() {
+  auto simulate = [](const Plan &plan, int64_t seed) {
+    return favoring(50 + seed % 3)(plan, seed);
+  };
+  Outcome usual = tune(existing, approaches, simulate);
+
+  const int modes[] = {FE_TONEAREST, FE_UPWARD, FE_DOWNWARD, FE_TOWARDZERO};
+  for (int first : modes) {
+    for (int later : modes) {
+      int runs = 0;
+      std::fesetround(first);
+      Outcome outcome = tune(existing, approaches, [&](const Plan &plan, int64_t seed) {
+        CHECK(rounding_in_use() == (runs < 5 ? first : later));
+        if (++runs == 5) std::fesetround(later);
+        return simulate(plan, seed);
+      });
+      CHECK(rounding_in_use() == later);
+      std::fesetround(FE_TONEAREST);
+
+      CHECK(numbers_of(outcome.plan) == numbers_of(usual.plan));
+      CHECK(outcome.overall.gain == usual.overall.gain);
+      CHECK(outcome.overall.margin == usual.overall.margin);
+    }
+  }
+}
+
 }  // namespace
 
 int main() {
@@ -169,4 +197,5 @@ int main() {
   test_approach_written_as_numbers();
   test_every_kind_of_road();
   test_simulator_rounds_as_its_caller_chose();
+  test_every_change_of_rounding();
 }
