@@ -1,5 +1,6 @@
 #include "greenwave.hpp"
 
+#include <cfenv>
 #include <exception>
 #include <memory>
 #include <string>
@@ -13,6 +14,7 @@ struct Session {
   const Simulator &simulator;
   std::vector<double> delays;  // The library reads these after the run has returned.
   std::exception_ptr thrown;
+  std::fenv_t float_mode;  // The caller's, which the library replaces with its own as it works.
 };
 
 // The library calls the simulator through one global function, with no context.
@@ -20,7 +22,12 @@ thread_local Session *current_session = nullptr;
 
 // This is repeated after each run, during which another tuning may have used the thread. It isn't
 // inlined, since the run may also have moved its fiber to another thread.
-[[gnu::noinline]] void make_current(Session &session) { current_session = &session; }
+[[gnu::noinline]] void enter_library(Session &session) {
+  current_session = &session;
+  std::fegetenv(&session.float_mode);
+}
+
+void leave_library(const Session &session) { std::fesetenv(&session.float_mode); }
 
 template <class List>
 auto to_vector(const List &list) {
@@ -83,9 +90,10 @@ Outcome tune(Plan existing, std::vector<Approach> approaches, const Simulator &s
   }
   greenwave_Plan plan{existing.cycle, {junctions.data(), junctions.size(), 0}};
 
-  Session session{simulator, {}, nullptr};
-  make_current(session);
+  Session session{simulator, {}, nullptr, {}};
+  enter_library(session);
   auto result = greenwave_tune(&plan, {approaches.data(), approaches.size()}, &options);
+  leave_library(session);
 
   if (result.kind == greenwave_OutcomeOrProblem_failed) {
     if (session.thrown) std::rethrow_exception(session.thrown);
@@ -102,12 +110,14 @@ Outcome tune(Plan existing, std::vector<Approach> approaches, const Simulator &s
 // An exception is held until the library has returned, since unwinding through it would leak.
 greenwave_Reply greenwave_Simulator_run(const greenwave_Plan *plan, int64_t seed) {
   auto &session = *greenwave::current_session;
+  greenwave::leave_library(session);
   try {
     session.delays = session.simulator(greenwave::to_plan(*plan), seed);
-    greenwave::make_current(session);
+    greenwave::enter_library(session);
     return {greenwave_Reply_delays, {{session.delays.data(), session.delays.size(), 0}}};
   } catch (...) {
     session.thrown = std::current_exception();
+    greenwave::enter_library(session);
     return {greenwave_Reply_stop, {}};
   }
 }
