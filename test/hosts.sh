@@ -17,6 +17,7 @@ run() {
 
 run interface_test -fsanitize=address,undefined -fno-sanitize-recover=all
 run road_test -O2
+run cancel_test -O2
 
 # With -fPIC, a compiler may reuse a thread_local's address after its fiber has changed threads.
 run fiber_test -O2 -fPIC

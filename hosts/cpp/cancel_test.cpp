@@ -1,0 +1,42 @@
+// Tests that a thread can be ended in the middle of a run. The library's memory for that tuning is
+// never freed, so these tests are kept apart from those that look for leaks.
+#include <pthread.h>
+
+#include <thread>
+
+#include "check.hpp"
+
+using namespace greenwave;
+
+namespace {
+
+const Plan existing{90, {{0, {{40, 12, 4}, {40, 15, 6}}}}};
+
+void cancel_this_thread() {
+  pthread_cancel(pthread_self());
+  pthread_testcancel();
+}
+
+// The thread has to unwind through `tune`, which neither returns nor starts another run.
+void test_thread_ends(void (*end_thread)(), int last_run) {
+  struct Cleanup {
+    bool &has_run;
+    ~Cleanup() { has_run = true; }
+  };
+
+  int runs = 0;
+  bool was_cleaned_up = false;
+  std::thread([&] {
+    Cleanup cleanup{was_cleaned_up};
+    tune(existing, {main_road(900)}, [&](const Plan &, int64_t) {
+      if (++runs == last_run) end_thread();
+      return std::vector<double>{1};
+    });
+    CHECK(false);
+  }).join();
+  CHECK(runs == last_run && was_cleaned_up);
+}
+
+}  // namespace
+
+int main() { test_thread_ends(cancel_this_thread, 3); }
