@@ -17,6 +17,8 @@ void cancel_this_thread() {
   pthread_testcancel();
 }
 
+void exit_this_thread() { pthread_exit(nullptr); }
+
 // The thread has to unwind through `tune`, which neither returns nor starts another run.
 void test_thread_ends(void (*end_thread)(), int last_run) {
   struct Cleanup {
@@ -39,4 +41,8 @@ void test_thread_ends(void (*end_thread)(), int last_run) {
 
 }  // namespace
 
-int main() { test_thread_ends(cancel_this_thread, 3); }
+int main() {
+  for (auto end_thread : {cancel_this_thread, exit_this_thread}) {
+    for (int last_run = 1; last_run <= 460; last_run++) test_thread_ends(end_thread, last_run);
+  }
+}
