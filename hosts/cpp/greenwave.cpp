@@ -113,11 +113,12 @@ greenwave_Reply greenwave_Simulator_run(const greenwave_Plan *plan, int64_t seed
   greenwave::leave_library(session);
   try {
     session.delays = session.simulator(greenwave::to_plan(*plan), seed);
-    greenwave::enter_library(session);
-    return {greenwave_Reply_delays, {{session.delays.data(), session.delays.size(), 0}}};
   } catch (...) {
     session.thrown = std::current_exception();
-    greenwave::enter_library(session);
-    return {greenwave_Reply_stop, {}};
+    if (!session.thrown) throw;  // A thread's cancellation or exit can't be held.
   }
+
+  greenwave::enter_library(session);
+  if (session.thrown) return {greenwave_Reply_stop, {}};
+  return {greenwave_Reply_delays, {{session.delays.data(), session.delays.size(), 0}}};
 }
