@@ -59,7 +59,11 @@ test "a plan can't beat itself" {
     Simulator.run.answer_next(:delays([1.0, 1.0]))
   }
 
-  expect tune(existing, approaches_of(existing, 1000), short).report.verdict == :same_plan
+  report = tune(existing, approaches_of(existing, 1000), short).report
+  expect report.verdict == :same_plan
+
+  // The claims tell a seed's two replies apart by their plans, so they'd let these be mixed up.
+  expect report.overall.existing == 9.0 and report.overall.challenger == 1.0
 }
 
 test "each seed is run twice, and the last ones compare the existing plan with the challenger"

@@ -24,7 +24,7 @@ fn probability_below(limit: F64, freedom: F64) -> F64 {
 }
 
 test "each critical value is the 97.5th percentile" {
-  for freedom in 1..=200 {
+  for freedom in List.filled_by(200, at => at + 1) + [1000, 30_000, max_samples - 1] {
     expect probability_below(critical_t(freedom) + 0.0005, F64(freedom)) >= 0.975
     expect probability_below(critical_t(freedom) - 0.002, F64(freedom)) <= 0.975
   }
