@@ -6,7 +6,8 @@ must not panic
 import ./src/approach { Approach, ApproachProblem, are_usable, check_approaches }
 import ./src/plan { Plan, PlanProblem, is_legal, is_safe_retiming }
 import ./src/report {
-  Report, describes, due_verdict, is_honest, judge, keeps_limits, max_trials, saving,
+  Report, describes, due_verdict, is_honest, is_honest_overall, judge, keeps_limits, max_trials,
+  saving,
 }
 import ./src/search { search }
 import ./src/trial { RunProblem, Simulator, Trial, covers, run_trial, was_run, were_replies_good }
@@ -95,6 +96,10 @@ export fn tune(existing: Plan, approaches: [Approach], options: Options) -> Outc
 
   // The report shows what those trials measured.
   claim if succeeds { describes(result.report, approaches, result.trials) }
+  claim if succeeds {
+    is_honest_overall(result.report.overall, approaches, result.trials)
+  }
+
   claim if succeeds {
     every at, shown in result.report.approaches {
       is_honest(shown, approaches[at].road, result.trials, at)

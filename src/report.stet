@@ -5,8 +5,8 @@ must not panic
 
 import ./approach { Approach, Road, are_usable, total_traffic, vehicle_delay, weighted_delay }
 import ./statistics {
-  Sample, Scale, average, margin_of_error, max_samples, mean, rounding_keeps_order, student_margin,
-  sum,
+  Sample, Scale, average, has_sign_of, is_modest, margin_of_error, max_samples, mean,
+  rounding_keeps_order, rounding_keeps_sign, student_margin, sum,
 }
 import ./trial { Milliseconds, Trial, covers }
 
@@ -116,6 +116,14 @@ pub spec fn is_honest(shown: ApproachReport, road: Road, trials: [Trial], at: In
     and if road is :side(limit) and after > limit * 1000 * trials.size { shown.is_over_limit }
 }
 
+// Says that an overall loss is shown as a loss and a gain as a gain, unless the sums are far beyond
+// those of any real road.
+pub spec fn is_honest_overall(shown: Change, approaches: [Approach], trials: [Trial]) -> Bool {
+  saved = saving(approaches, trials)
+  scale = approaches.sum(approach => approach.vehicles_per_hour) * 1000
+  if is_modest(saved) and is_modest(trials.size * scale) { has_sign_of(shown.gain, saved) }
+}
+
 // The verdict that a report's numbers call for, if the two plans differ.
 pub spec fn due_verdict(report: Report, approaches: [Approach], trials: [Trial]) -> Verdict {
   if any shown in report.approaches { shown.is_over_limit } { return :over_limit }
@@ -132,6 +140,7 @@ pub fn judge(approaches: [Approach], trials: [Trial]) -> Report {
   claim if result.verdict is :adopted { saving(approaches, trials) > 0 }
   claim if result.verdict is :adopted { keeps_limits(approaches, trials) }
   claim describes(result, approaches, trials)
+  claim is_honest_overall(result.overall, approaches, trials)
   claim every at, shown in result.approaches { is_honest(shown, approaches[at].road, trials, at) }
   claim result.verdict == due_verdict(result, approaches, trials)
 
@@ -185,15 +194,13 @@ fn change(before: [Sample], after: [Sample], scale: Scale) -> Change {
 
   // One approach's sums are always this small.
   spec saved = before.sum() - after.sum()
-  spec is_small = scale == 1000 and -1_000_000_000_000_000 <= saved <= 1_000_000_000_000_000
-  claim if is_small {
-    (result.gain < 0.0) == (saved < 0) and (result.gain > 0.0) == (saved > 0)
-  }
+  spec is_small = is_modest(saved) and is_modest(before.size * scale)
+  claim if is_small { has_sign_of(result.gain, saved) }
 
   gains = List.filled_by(before.size, at => Sample(before[at] - after[at]))
   prove gains == range_list(0, before.size).map(at => before[at] - after[at])
   prove gains.sum() == saved
-  proof if is_small { rounding_keeps_order(gains.sum(), gains.size * scale, 0) }
+  proof if is_small { rounding_keeps_sign(gains.sum(), gains.size * scale) }
   Change {
     existing: mean(before, scale),
     challenger: mean(after, scale),

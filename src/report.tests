@@ -112,6 +112,20 @@ test "a steady gain on a quiet road isn't lost beside jammed ones" {
   expect judge(approaches, [trial, trial]).verdict == :adopted
 }
 
+test "an overall gain or loss is still right when its sum passes 64 bits" {
+  (before, after) = each((1_000_000_000, 0), (0, 1_000_000_000))
+  approaches = List.filled(1000, Approach { road: :main, vehicles_per_hour: 1_000_000 })
+  trial = Trial {
+    seed: 0,
+    baseline: List.filled(1000, Milliseconds(before)),
+    candidate: List.filled(1000, Milliseconds(after)),
+  }
+
+  report = judge(approaches, List.filled(30, trial))
+  expect is_near(report.overall.gain, F64(before - after) / 1000.0)
+  expect (report.verdict == :adopted) == (before > after)
+}
+
 // A plain version of the report, in floats. It shares nothing with the code or its claims, has its
 // own values of Student's t, and gets the variance from the differences between pairs of samples.
 fn plain_mean(samples: [F64]) -> F64 { samples.sum() / F64(samples.size) }

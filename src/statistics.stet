@@ -62,6 +62,18 @@ pub proof fn rounding_keeps_order(total: Int, divisor: Int, seconds: Int) {
   claim if total < seconds * divisor { to_float(total) / to_float(divisor) < F64(seconds) }
 }
 
+// The prover can only follow a number of up to 64 bits into a float.
+pub spec fn is_modest(number: Int) -> Bool { -(1 << 62) <= number <= 1 << 62 }
+
+pub spec fn has_sign_of(value: F64, total: Int) -> Bool {
+  (value < 0.0) == (total < 0) and (value > 0.0) == (total > 0)
+}
+
+pub proof fn rounding_keeps_sign(total: Int, divisor: Int) {
+  require is_modest(total), is_modest(divisor), divisor >= 1
+  claim has_sign_of(to_float(total) / to_float(divisor), total)
+}
+
 // Returns half the width of the 95% confidence interval for the samples' mean, by Student's t.
 pub fn margin_of_error(samples: [Sample], scale: Scale) -> F64 {
   proved require 2 <= samples.size <= max_samples
