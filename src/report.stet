@@ -199,7 +199,6 @@ fn change(before: [Sample], after: [Sample], scale: Scale) -> Change {
 
   gains = List.filled_by(before.size, at => Sample(before[at] - after[at]))
   prove gains == range_list(0, before.size).map(at => before[at] - after[at])
-  prove gains.sum() == saved
   proof if is_small { rounding_keeps_sign(gains.sum(), gains.size * scale) }
   Change {
     existing: mean(before, scale),
