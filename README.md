@@ -18,13 +18,13 @@ The demo tunes four junctions in a small traffic model. Part of what it prints:
 
     The challenger is adopted.
 
-    Market  offset   0, greens 77 33
-    Temple  offset  47, greens 69 22 14
+    Market  offset   0, greens 76 34
+    Temple  offset  48, greens 69 22 14
 
     Seconds per vehicle     existing challenger   gain
-    Market, outbound            25.8       11.4  +14.4 ± 0.4
-    Market, 1st Cross           20.7       37.0  -16.3 ± 0.3
-    Overall                     34.2       11.3  +22.8 ± 0.5
+    Market, outbound            25.8       11.9  +13.9 ± 0.4
+    Market, 1st Cross           20.7       36.2  -15.5 ± 0.3
+    Overall                     34.2       11.4  +22.8 ± 0.5
 
 ## Call it
 
@@ -58,9 +58,11 @@ int main() {
 
 - List the junctions in their order along the road. `min_green` is the pedestrian minimum.
 - The seed should decide the traffic whatever the plan is, or less of the noise cancels out.
-- Tuning takes `2 × (rounds + confirmation_seeds)` runs, one at a time, which is 460 by default. A fourth argument sets those and `first_seed`. Give a long road more rounds: the tests use 200 for 5 junctions, and 600 for 40.
-- To tune again, set `first_seed` to the last outcome's `next_seed`. Each attempt has about one chance in forty of mistaking noise for a gain, so don't just retry until a plan is adopted.
+- Tuning takes `2 × (rounds + confirmation_seeds)` runs, one at a time, which is 460 by default. A fourth argument sets those and `first_seed`. Give a long road more rounds: the tests use 200 for 5 junctions, and 600 for 40. More rounds also help if side roads are already close to their limits.
+- To tune again, set `first_seed` to the last outcome's `next_seed`. With ordinary noise, each attempt has about one chance in forty of mistaking it for a gain, so don't just retry until a plan is adopted.
+- The margins can't allow for a jam that no confirmation seed met. A plan that gridlocks on one seed in 50 gets through 30 seeds more than half the time. To catch a jam of one seed in N with 95% confidence, set `confirmation_seeds` to at least 3 × N.
 - Bad input throws `greenwave::Error` before any run. An exception from your simulator stops the tuning and comes back to you.
+- Several threads or fibers can tune at once. Running out of memory inside the library aborts the program.
 
 hosts/cpp/greenwave.hpp has the whole interface, and NOTES.md has the finer rules.
 
@@ -72,19 +74,20 @@ For any input, and whatever the simulator reports:
 - **Seeds.** They're consecutive from `first_seed`, and each is used for one trial of two plans. No run is skipped or retried.
 - **Trials.** The confirmation trials hold the simulator's delays for your plan and the challenger, to the nearest millisecond, on seeds that the search never used.
 - **The report.** Each delay and gain, overall and for each approach, is the average over those trials, and each margin is Student's formula applied to the gain on each seed. `is_over_limit` is set unless a side road's average delay under the challenger, plus that average's own margin, is within its limit. It's set in no other case.
-- **Nothing is hidden.** An approach's gain is negative exactly when it lost, and positive exactly when it gained, even by a millisecond. A side road whose average is over its limit is always flagged.
+- **Nothing is hidden.** An approach's gain is negative exactly when it lost, and positive exactly when it gained, even by a millisecond. So is the overall gain, while its sums fit in 62 bits, which is far more than a real road needs. A side road whose average in the trials is over its limit is always flagged.
 - **The verdict.** A challenger is adopted exactly when it differs from your plan, no side road is flagged, and it had less delay weighted by traffic, by more than the margin. You then get the challenger, and otherwise your own plan.
 - **Refusals.** Bad input is refused before any run. With good input you get an outcome, unless a run fails, or reports the wrong number of delays or one that isn't from 0 to 1,000,000 seconds. Then nothing more is run, and there's no outcome.
 - The library doesn't panic, and it finishes if each run does.
 
-The proofs stop at the C interface, and assume that memory doesn't run out. Sums of delays are exact, but dividing them and working out a margin use floating point. The proofs say which formula is used, and not how small its rounding error is.
+What's proved of delays is about the confirmation trials, in whole milliseconds, and not about other seeds. The proofs stop at the C interface, and assume that memory doesn't run out. Sums of delays are exact, but dividing them and working out a margin use floating point. The proofs say which formula is used, and not how small its rounding error is.
 
 ## What's only tested
 
 - That the search finds good plans. One that always returned your plan would keep every proof. It's a local search, so it may miss the best plan.
-- How the search uses its trials: that it scores the two plans of one seed against each other, aims for 90% of each limit, averages its last quarter, and repeats for the same seed.
+- How the search uses its trials: that it scores the two plans of one seed against each other, aims for 90% of each limit, gets past a freak run, usually stops short of plans that keep jamming, averages its last quarter, and repeats for the same seed.
 - That a repaired plan is close to its proposal, and that offsets wrap the right way.
-- That a margin gives 95% confidence. The claims share the code's values of Student's t, which are only proved to be from 1.96 to 12.706. Tests check those by integration, and the margins on simulated noise.
+- That a margin gives 95% confidence, if the noise is roughly bell-shaped. The claims share the code's values of Student's t, which are only proved to be from 1.96 to 12.706. Tests check those by integration, and the margins on simulated noise.
 - That the report's rounding is small. It agrees with a separate, plain version to a ten-millionth of a second.
+- That a trial keeps its two replies apart when the challenger is your own plan.
 - Which problem a refusal names, and its message.
 - The C++ wrapper. test/hosts.sh builds and runs its tests.
