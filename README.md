@@ -58,9 +58,10 @@ int main() {
 
 - List the junctions in their order along the road. `min_green` is the pedestrian minimum.
 - The seed should decide the traffic whatever the plan is, or less of the noise cancels out.
-- Tuning takes `2 × (rounds + confirmation_seeds)` runs, one at a time, which is 460 by default. A fourth argument sets those and `first_seed`. Give a long road more rounds: the tests use 200 for 5 junctions, and 600 for 40. More rounds also help if side roads are already close to their limits.
+- Tuning takes `2 × (rounds + confirmation_seeds)` runs, one at a time, which is 700 by default. A fourth argument sets those and `first_seed`. Give a long road more rounds: the tests use 200 for 5 junctions, and 600 for 40. More rounds also help if side roads are already close to their limits.
 - To tune again, set `first_seed` to the last outcome's `next_seed`. With ordinary noise, each attempt has about one chance in forty of mistaking it for a gain, so don't just retry until a plan is adopted.
-- The margins can't allow for a jam that no confirmation seed met. A plan that gridlocks on one seed in 50 gets through 30 seeds more than half the time. To catch a jam of one seed in N with 95% confidence, set `confirmation_seeds` to at least 3 × N.
+- The margins can't allow for a jam that no confirmation seed met. The default of 150 seeds meets a gridlock that comes on one seed in 50 about 95 times in 100. With fewer, you risk adopting such a plan: it gets through 100 seeds 13 times in 100, and 30 seeds more than half the time. To catch a jam of one seed in N with 95% confidence, set `confirmation_seeds` to at least 3 × N.
+- Jams that recur are taken to be the plan's fault, so a simulator that jams by chance slows the search. With such jams in 2% of runs, it found about half of the usual gain.
 - Bad input throws `greenwave::Error` before any run. An exception from your simulator stops the tuning and comes back to you.
 - Several threads or fibers can tune at once. Running out of memory inside the library aborts the program.
 

@@ -20,8 +20,9 @@ claim never uses Simulator except [run_trial]
 pub data Options {
   // The length of the search.
   rounds: Int = 200,
-  // How many fresh seeds the challenger and the existing plan are compared on.
-  confirmation_seeds: Int = 30,
+  // How many fresh seeds the challenger and the existing plan are compared on. The default has a
+  // 95% chance of meeting a jam that comes on one seed in 50.
+  confirmation_seeds: Int = 150,
   // To tune again on unused seeds, pass the last outcome's `next_seed`.
   first_seed: Int = 1,
 }

@@ -52,6 +52,34 @@ test "a gain on the search's own seeds counts for nothing"
   expect outcome.report.approaches[0].delay.gain == -30.0
 }
 
+// A cycle of 90, in which each junction has an offset of 0 and two greens of 40.
+fn plan_with(junction_count: Size, min_green: Int) -> Plan {
+  phases = List.filled(2, Phase { green: 40, min_green, clearance: 5 })
+  Plan { cycle: 90, junctions: List.filled(junction_count, Junction { offset: 0, phases }) }
+}
+
+const main_road = Approach { road: :main, vehicles_per_hour: 1500 }
+
+// A first green of over 40 saves a little delay, but gridlocks on one seed in 50.
+type RareJam { bad_day: Int }
+
+RareJam is Simulator {
+  fn run(self, plan: Plan, seed: Int) -> Reply {
+    green = plan.junctions[0].phases[0].green
+    :delays([if green > 40 and seed % 50 == @bad_day { 1800.0 } else { F64(90 - green) / 3.0 }])
+  }
+}
+
+test "by default, a plan that gridlocks on one day in 50 isn't adopted" {
+  existing = plan_with(1, min_green: 15)
+  with Simulator = RareJam { bad_day: each(0..50) } {
+    outcome = tune(existing, [main_road], Options {})
+    expect Simulator.run.calls.size == 700
+    expect outcome.trials.size == 150 and outcome.next_seed == 351
+    expect outcome.plan == existing
+  }
+}
+
 test "a plan can't beat itself" {
   existing = Plan { cycle: 30, junctions: [junction(0, [10, 10])] }
   for _ in 0..50 {
@@ -118,7 +146,7 @@ test "bad input is explained, and nothing is run" {
   expect refusal(good, 60, Options { rounds: 0 }) == "the search needs at least one round"
   expect refusal(good, 60, Options { confirmation_seeds: each(1, 1_000_001) })
     == "confirmation_seeds has to be from 2 to 1000000"
-  expect refusal(good, 60, Options { first_seed: Int.max_value() - 229 })
+  expect refusal(good, 60, Options { first_seed: Int.max_value() - 349 })
     == "there aren't enough seeds after first_seed"
   expect Simulator.run never called
 }

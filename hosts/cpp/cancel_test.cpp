@@ -43,6 +43,6 @@ void test_thread_ends(void (*end_thread)(), int last_run) {
 
 int main() {
   for (auto end_thread : {cancel_this_thread, exit_this_thread}) {
-    for (int last_run = 1; last_run <= 460; last_run++) test_thread_ends(end_thread, last_run);
+    for (int last_run = 1; last_run <= 700; last_run++) test_thread_ends(end_thread, last_run);
   }
 }

@@ -75,7 +75,7 @@ void test_plan_with_no_spare_time() {
   Outcome outcome = tune(tight, approaches, favoring(50));
   CHECK(outcome.verdict == Verdict::same_plan);
   CHECK(numbers_of(outcome.challenger) == numbers_of(tight));
-  CHECK(outcome.trials.size() == 30 && outcome.next_seed == 231);
+  CHECK(outcome.trials.size() == 150 && outcome.next_seed == 351);
 }
 
 void test_errors() {
