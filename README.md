@@ -4,7 +4,7 @@ A library for C++ that tunes the green times and offsets of the signals along a 
 
 1. **Search.** Each round nudges all the timings at once, runs that plan and its mirror image on one seed, and steps toward the better one (SPSA). Each proposal is repaired into legal whole seconds, and offsets wrap around the cycle.
 2. **Confirm.** The search's challenger and your existing plan are both run on seeds that the search never used.
-3. **Decide.** You keep your plan unless the challenger lowers the average vehicle's delay by more than the 95% margin of error, and every side road's average delay, plus its own margin, is within its limit. Either way, you get the challenger's gain or loss on each approach.
+3. **Decide.** You keep your plan unless the challenger lowers the average vehicle's delay by more than the 95% margin of error, and every side road's average delay, plus its own margin, is within its limit. Either way, you get the challenger's gain or loss on each approach, and `challenger_margin`, the 95% margin of that approach's average delay under the challenger.
 
 ## Build it and run the demo
 
@@ -74,7 +74,8 @@ For any input, and whatever the simulator reports:
 - **Plans.** Every plan that's tested or returned has your cycle, pedestrian minimums and clearance times, and your first junction's offset. No green is under its minimum, each junction's phases add up exactly to the cycle, and each offset is within it.
 - **Seeds.** They're consecutive from `first_seed`, and each is used for one trial of two plans. No run is skipped or retried.
 - **Trials.** The confirmation trials hold the simulator's delays for your plan and the challenger, to the nearest millisecond, on seeds that the search never used.
-- **The report.** Each delay and gain, overall and for each approach, is the average over those trials, and each margin is Student's formula applied to the gain on each seed. `is_over_limit` is set unless a side road's average delay under the challenger, plus that average's own margin, is within its limit. It's set in no other case.
+- **The report.** Each delay and gain, overall and for each approach, is the average over those trials, and each `margin` is Student's formula applied to the gain on each seed. `challenger_margin` is that formula applied to the approach's delay under the challenger.
+- **Flags.** `is_over_limit` is set exactly when a side road's `delay.challenger + challenger_margin`, as the report gives them, is over its limit. It's never set for a main road.
 - **Nothing is hidden.** An approach's gain is negative exactly when it lost, and positive exactly when it gained, even by a millisecond. So is the overall gain, while its sums fit in 62 bits, which is far more than a real road needs. A side road whose average in the trials is over its limit is always flagged.
 - **The verdict.** A challenger is adopted exactly when it differs from your plan, no side road is flagged, and it had less delay weighted by traffic, by more than the margin. You then get the challenger, and otherwise your own plan.
 - **Refusals.** Bad input is refused before any run. With good input you get an outcome, unless a run fails, or reports the wrong number of delays or one that isn't from 0 to 1,000,000 seconds. Then nothing more is run, and there's no outcome.

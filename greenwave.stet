@@ -6,8 +6,8 @@ must not panic
 import ./src/approach { Approach, ApproachProblem, are_usable, check_approaches }
 import ./src/plan { Plan, PlanProblem, is_legal, is_safe_retiming }
 import ./src/report {
-  Report, describes, due_verdict, is_honest, is_honest_overall, judge, keeps_limits, max_trials,
-  saving,
+  Report, describes, due_verdict, explains_flag, is_honest, is_honest_overall, judge, keeps_limits,
+  max_trials, saving,
 }
 import ./src/search { search }
 import ./src/trial { RunProblem, Simulator, Trial, covers, run_trial, was_run, were_replies_good }
@@ -105,6 +105,11 @@ export fn tune(existing: Plan, approaches: [Approach], options: Options) -> Outc
     every at, shown in result.report.approaches {
       is_honest(shown, approaches[at].road, result.trials, at)
     }
+  }
+
+  // A side road is flagged exactly when its shown delay plus its shown margin is over its limit.
+  claim if succeeds {
+    every at, shown in result.report.approaches { explains_flag(shown, approaches[at].road) }
   }
 
   // The challenger is adopted exactly when it won them by more than the margin of error, with no

@@ -60,6 +60,8 @@ fn plan_with(junction_count: Size, min_green: Int) -> Plan {
 
 const main_road = Approach { road: :main, vehicles_per_hour: 1500 }
 
+fn side_road(limit: Int) -> Approach { Approach { road: :side(limit), vehicles_per_hour: 300 } }
+
 // A first green of over 40 saves a little delay, but gridlocks on one seed in 50.
 type RareJam { bad_day: Int }
 
@@ -78,6 +80,27 @@ test "by default, a plan that gridlocks on one day in 50 isn't adopted" {
     expect outcome.trials.size == 150 and outcome.next_seed == 351
     expect outcome.plan == existing
   }
+}
+
+type BusyOnOddSeeds {}
+
+BusyOnOddSeeds is Simulator {
+  fn run(self, _plan: Plan, seed: Int) -> Reply {
+    if seed % 2 == 0 { :delays([10.0, 24.0]) } else { :delays([12.0, 34.0]) }
+  }
+}
+
+test "the report shows the margin that flags a side road" with Simulator = BusyOnOddSeeds {} {
+  (limit, is_flagged) = each((30, true), (31, false))
+  options = Options { confirmation_seeds: 30 }
+  report = tune(plan_with(1, min_green: 40), [main_road, side_road(limit)], options).report
+  expect Simulator.run.calls.size == 460 and report.verdict == :same_plan
+
+  shown = report.approaches
+  expect shown.map(road => road.delay.challenger) == [11.0, 29.0]
+  expect shown.map(road => road.challenger_margin.to_fixed(2)) == ["0.38", "1.90"]
+  expect shown.map(road => road.is_over_limit) == [false, is_flagged]
+  expect shown.all(road => road.delay.gain == 0.0 and road.delay.margin == 0.0)
 }
 
 test "a plan can't beat itself" {

@@ -24,7 +24,9 @@ pub data Change {
 
 pub data ApproachReport {
   delay: Change,
-  // This is a side road whose delay under the challenger isn't clearly within its limit.
+  // The 95% margin of error of `delay.challenger`, in seconds. `delay.margin` is that of the gain.
+  challenger_margin: F64,
+  // This is a side road, and `delay.challenger + challenger_margin` is over its limit.
   is_over_limit: Bool,
 }
 
@@ -75,9 +77,15 @@ spec fn summarizes(shown: Change, before: [Int], after: [Int], scale: Int) -> Bo
 // Says that an approach's numbers and its flag are those of its own delays in the trials.
 spec fn describes_approach(shown: ApproachReport, road: Road, trials: [Trial], at: Int) -> Bool {
   after = delays_after(trials, at)
-  highest = average(after, 1000) + student_margin(after, 1000)
   summarizes(shown.delay, delays_before(trials, at), after, 1000)
-    and shown.is_over_limit == (road is :side(limit) and not highest <= F64(limit))
+    and identical(shown.challenger_margin, student_margin(after, 1000))
+    and explains_flag(shown, road)
+}
+
+// Says that an approach's flag follows from its limit and the numbers that are shown for it.
+pub spec fn explains_flag(shown: ApproachReport, road: Road) -> Bool {
+  highest = shown.delay.challenger + shown.challenger_margin
+  shown.is_over_limit == (road is :side(limit) and highest > F64(limit))
 }
 
 // Says that every number and flag in the report is what the trials measured.
@@ -180,10 +188,15 @@ fn judge_approach(road: Road, trials: [Trial], at: Size) -> ApproachReport {
   prove every delay in after { 0 <= delay <= 1_000_000_000 }
   prove 0 <= before.sum() <= 1_000_000_000_000_000
   prove 0 <= after.sum() <= 1_000_000_000_000_000
-  ApproachReport {
-    delay: change(before, after, 1000),
-    is_over_limit: road is :side(limit) and not is_clearly_within(after, limit),
-  }
+  delay = change(before, after, 1000)
+  challenger_margin = margin_of_error(after, 1000)
+
+  // A search ends close to a limit, so a mean that's only just under it would often be luck.
+  highest = delay.challenger + challenger_margin
+  prove highest >= delay.challenger
+  proof if road is :side(limit) { rounding_keeps_order(after.sum(), after.size * 1000, limit) }
+  is_over_limit = road is :side(limit) and highest > F64(limit)
+  ApproachReport { delay, challenger_margin, is_over_limit }
 }
 
 // The margin comes from the gain on each seed, so traffic that slows both plans alike cancels out.
@@ -206,17 +219,4 @@ fn change(before: [Sample], after: [Sample], scale: Scale) -> Change {
     gain: mean(gains, scale),
     margin: margin_of_error(gains, scale),
   }
-}
-
-// A search ends close to a limit, so a mean that's only just under it would often be luck.
-fn is_clearly_within(delays: [Sample], limit: Int) -> Bool {
-  proved require 2 <= delays.size <= max_trials and 1 <= limit <= 1_000_000
-  proved require every delay in delays { 0 <= delay <= 1_000_000_000 }
-  claim if result { delays.sum() <= limit * 1000 * delays.size }
-
-  center = mean(delays, 1000)
-  highest = center + margin_of_error(delays, 1000)
-  prove if highest <= F64(limit) { center <= F64(limit) }
-  proof rounding_keeps_order(delays.sum(), delays.size * 1000, limit)
-  highest <= F64(limit)
 }

@@ -196,6 +196,7 @@ test "the report and its verdict agree with a plain version" (seed: Int) {
       before = trials.map(trial => F64(trial.baseline[at]) / 1000.0)
       after = trials.map(trial => F64(trial.candidate[at]) / 1000.0)
       expect agree(report.approaches[at].delay, plain_change(before, after))
+      expect is_near(report.approaches[at].challenger_margin, plain_margin(after))
 
       highest = plain_mean(after) + plain_margin(after)
       limit = if approach.road is :side(seconds) { F64(seconds) } else { F64.infinity() }

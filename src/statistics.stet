@@ -74,18 +74,34 @@ pub proof fn rounding_keeps_sign(total: Int, divisor: Int) {
   claim has_sign_of(to_float(total) / to_float(divisor), total)
 }
 
+proof fn quotient_is_finite(total: Int, divisor: Int) {
+  require is_modest(total), is_modest(divisor), divisor >= 1
+  claim (to_float(total) / to_float(divisor)).is_finite()
+}
+
 // Returns half the width of the 95% confidence interval for the samples' mean, by Student's t.
 pub fn margin_of_error(samples: [Sample], scale: Scale) -> F64 {
   proved require 2 <= samples.size <= max_samples
   claim identical(result, student_margin(samples, scale))
   claim not result < 0.0
 
+  // A margin of NaN would never be over a limit. One approach's numbers are always this small.
+  spec is_small = is_modest(samples.sum())
+    and is_modest(samples.size * scale)
+    and every sample in samples { is_modest(sample) }
+  claim if is_small { result >= 0.0 }
+
   center = mean(samples, scale)
+  proof if is_small { quotient_is_finite(samples.sum(), samples.size * scale) }
+  prove if is_small { center.is_finite() }
   var squares = 0.0
   for done, sample in samples {
     invariant identical(squares, sum_of_squares(deviations(samples, scale)[..done]))
+    invariant if is_small { squares >= 0.0 }
 
+    proof if is_small { quotient_is_finite(sample, scale) }
     deviation = F64(sample) / F64(scale) - center
+    prove if is_small { not deviation.is_nan() }
     squares += deviation * deviation
   }
 

@@ -24,3 +24,4 @@ run fiber_test -O2 -fPIC
 
 run demo -O2 > $out/demo.txt
 grep -q '^The challenger is adopted' $out/demo.txt
+grep -Eq '^Market, 1st Cross .* \+ +0\.[0-9]{2} +45$' $out/demo.txt

@@ -48,24 +48,35 @@ void print_plan(const greenwave::Plan &plan) {
   }
 }
 
-void print_change(const std::string &name, const greenwave::Change &delay, const char *note = "") {
-  std::printf("%-23s %8.1f %10.1f %+6.1f ± %.1f%s\n", name.c_str(), delay.existing,
-              delay.challenger, delay.gain, delay.margin, note);
+void print_change(const std::string &name, const greenwave::Change &delay) {
+  std::printf("%-23s %8.1f %10.1f %+6.1f ± %.1f", name.c_str(), delay.existing, delay.challenger,
+              delay.gain, delay.margin);
+}
+
+void print_limit(const traffic::SideRoad &side, const greenwave::ApproachReport &report) {
+  std::printf(" %10.2f + %6.2f %6" PRId64 "%s", report.delay.challenger, report.challenger_margin,
+              side.delay_limit, report.is_over_limit ? "  over its limit" : "");
 }
 
 void print_delays(const greenwave::Outcome &outcome) {
-  std::printf("%-23s %8s %10s %6s\n", "Seconds per vehicle", "existing", "challenger", "gain");
+  std::printf("%-23s %8s %10s %6s %25s %6s\n", "Seconds per vehicle", "existing", "challenger",
+              "gain", "challenger + margin", "limit");
   auto report = outcome.approaches.begin();
   for (const auto &crossing : corridor.crossings) {
-    std::vector<std::string> names{"outbound", "inbound"};
-    for (const auto &side : crossing.side_roads) names.push_back(side.name);
-    for (const auto &name : names) {
-      print_change(crossing.name + ", " + name, report->delay,
-                   report->is_over_limit ? "  over its limit" : "");
+    for (const char *direction : {"outbound", "inbound"}) {
+      print_change(crossing.name + ", " + direction, report->delay);
+      std::puts("");
+      ++report;
+    }
+    for (const auto &side : crossing.side_roads) {
+      print_change(crossing.name + ", " + side.name, report->delay);
+      print_limit(side, *report);
+      std::puts("");
       ++report;
     }
   }
   print_change("Overall", outcome.overall);
+  std::puts("");
 }
 
 }  // namespace

@@ -70,6 +70,19 @@ void test_gain_within_its_margin() {
   CHECK(std::abs(outcome.overall.margin - 12.706 * 40.5) < 1e-9);
 }
 
+// The side road waits 28 seconds on one confirmation seed, and 30 on the other.
+void test_flagged_by_its_margin() {
+  auto simulate = [](const Plan &plan, int64_t seed) {
+    return std::vector<double>{favoring(50)(plan, 0)[0], 28.0 + 2 * (seed % 2)};
+  };
+
+  Outcome outcome = tune(existing, {main_road(900), side_road(100, 41)}, simulate, {100, 2, 600});
+  const ApproachReport &side = outcome.approaches[1];
+  CHECK(outcome.verdict == Verdict::over_limit && side.is_over_limit);
+  CHECK(side.delay.challenger == 29 && std::abs(side.challenger_margin - 12.706) < 1e-9);
+  CHECK(outcome.approaches[0].challenger_margin == 0);
+}
+
 void test_plan_with_no_spare_time() {
   Plan tight{37, {{17, {{12, 12, 4}, {15, 15, 6}}}}};
   Outcome outcome = tune(tight, approaches, favoring(50));
@@ -189,6 +202,7 @@ int main() {
   test_adopted_outcome();
   test_kept_outcome();
   test_gain_within_its_margin();
+  test_flagged_by_its_margin();
   test_plan_with_no_spare_time();
   test_errors();
   test_simulator_throws();
