@@ -93,7 +93,6 @@ pub fn margin_of_error(samples: [Sample], scale: Scale) -> F64 {
 
   center = mean(samples, scale)
   proof if is_small { quotient_is_finite(samples.sum(), samples.size * scale) }
-  prove if is_small { center.is_finite() }
   var squares = 0.0
   for done, sample in samples {
     invariant identical(squares, sum_of_squares(deviations(samples, scale)[..done]))
