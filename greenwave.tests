@@ -281,3 +281,51 @@ test "the first offset is kept even if a float can't hold it"
   expect outcome.challenger.junctions[0].offset == offset
   expect Simulator.run.calls.all(call => call.args.plan.junctions[0].offset == offset)
 }
+
+// Each junction has a main road and then a side road, which waits for as long as its light is red.
+// A main road also waits a tenth of a second for each second that its lag is away from 30.
+type LinearRoad {
+  // A main road's delay for each second of red.
+  main_share: F64 = 0.6,
+  // The most that a seed raises or lowers every delay, as a share of it.
+  swing: F64 = 0.0,
+}
+
+LinearRoad is Simulator {
+  fn run(self, plan: Plan, seed: Int) -> Reply {
+    busyness = 1.0 + @swing * F64(seed % 11 - 5) / 5.0
+    var delays = List<F64>()
+    for at, signal in plan.junctions {
+      miss = if at == 0 { 0 } else { signal.offset - plan.junctions[at - 1].offset - 30 }
+      mistiming = F64(min(miss.floor_mod(plan.cycle), (-miss).floor_mod(plan.cycle))) / 10.0
+      delays.push(busyness * (@main_share * F64(plan.cycle - signal.phases[0].green) + mistiming))
+      delays.push(busyness * F64(plan.cycle - signal.phases[1].green))
+    }
+
+    :delays(delays)
+  }
+}
+
+// On a LinearRoad, the side roads of this plan wait 50 seconds.
+fn tune_two_junctions(limit: Int, options: Options) -> Outcome {
+  approaches = [main_road, side_road(limit), main_road, side_road(limit)]
+  tune(plan_with(2, min_green: 15), approaches, options)
+}
+
+test "limits just above today's steady delays still let a better plan through"
+    with Simulator = LinearRoad {} {
+  report = tune_two_junctions(each(52, 51), Options {}).report
+  expect report.verdict == :adopted
+  expect report.overall.existing.to_fixed(3) == "34.583" and report.overall.challenger <= 33.75
+  expect report.approaches.all(shown => shown.challenger_margin == 0.0)
+}
+
+test "limits just above today's varying delays usually let a better plan through"
+    with Simulator = LinearRoad { swing: 0.1 } {
+  var adoptions = 0
+  for first_seed in 1..20_000 by 1000 {
+    if tune_two_junctions(52, Options { first_seed }).report.verdict is :adopted { adoptions += 1 }
+  }
+
+  expect adoptions >= 18
+}
