@@ -329,3 +329,38 @@ test "limits just above today's varying delays usually let a better plan through
 
   expect adoptions >= 18
 }
+
+// Draws a road with even greens, whose limits leave from just enough room for `swing` to plenty.
+fn random_road(edit rng: random.Rng, swing: F64) -> (Plan, List<Approach>) {
+  green = 30 + rng.below(50)
+  red = green + 10
+  junctions = List.filled(2 + rng.below(5), junction(0, [green, green]))
+  least_limit = red + 1 + (F64(red) * swing / 2.0).ceil().to_int_clamped()
+  approaches = junctions.flat_map(_ => [main_road, side_road(least_limit + rng.below(8))])
+  (Plan { cycle: green + red, junctions }, approaches)
+}
+
+test "on nearly any road, a challenger keeps about the room that it needs to be adopted" {
+  swing = each(0.0, 0.02, 0.1)
+  options = Options { confirmation_seeds: each(30, 150, 1000) }
+  var rng = random.new(1), adoptions = 0, room = 0.0, fair_room = 0.0
+  for attempt in 0..100 {
+    (existing, approaches) = random_road(edit rng, swing)
+    with Simulator = LinearRoad { main_share: 0.6 + 3.0 * rng.float(), swing } {
+      report = tune(existing, approaches, Options { ..options, first_seed: attempt * 2000 }).report
+      if report.verdict is :adopted { adoptions += 1 }
+
+      // The main roads pay for all room. A second and a half is fair for whole-second greens, and
+      // one standard deviation, which is 0.63 of the swing, for the noise.
+      for at, approach in approaches {
+        :side(limit) = approach.road else continue
+        delay = report.approaches[at].delay.challenger
+        room += F64(limit) - delay
+        fair_room += 1.5 + 0.63 * swing * delay
+      }
+    }
+  }
+
+  expect room <= fair_room
+  expect adoptions >= if swing == 0.0 { 100 } else { 90 }
+}

@@ -1,5 +1,6 @@
 // Tunes random roads in the traffic model, and checks each outcome from the engineers' side.
 #include <map>
+#include <thread>
 
 #include "check.hpp"
 #include "traffic.hpp"
@@ -66,19 +67,22 @@ Outcome tune_watched(const Road &road, Options options) {
   return outcome;
 }
 
+// Each approach's average delay over 60 seeds.
+std::vector<double> usual_delays(const Road &road, const Plan &plan, int64_t first_seed) {
+  const int days = 60;
+  std::vector<double> averages(road.corridor.approaches().size());
+  for (int64_t seed = first_seed; seed < first_seed + days; seed++) {
+    auto delays = road.corridor.simulate(plan, seed);
+    for (size_t at = 0; at < averages.size(); at++) averages[at] += delays[at] / days;
+  }
+  return averages;
+}
+
 // Checks that an adopted plan keeps its promises on seeds that the library never saw.
 void check_holds_up(const Road &road, const Outcome &outcome) {
-  const int days = 60;
   auto approaches = road.corridor.approaches();
-  std::vector<double> before(approaches.size()), after(approaches.size());
-  for (int64_t seed = outcome.next_seed; seed < outcome.next_seed + days; seed++) {
-    auto old_delays = road.corridor.simulate(road.plan, seed);
-    auto new_delays = road.corridor.simulate(outcome.plan, seed);
-    for (size_t at = 0; at < approaches.size(); at++) {
-      before[at] += old_delays[at] / days;
-      after[at] += new_delays[at] / days;
-    }
-  }
+  auto before = usual_delays(road, road.plan, outcome.next_seed);
+  auto after = usual_delays(road, outcome.plan, outcome.next_seed);
 
   double total_before = 0, total_after = 0;
   for (size_t at = 0; at < approaches.size(); at++) {
@@ -103,6 +107,36 @@ void test_jammed_road(int64_t seed) {
   test_road(road, 200);
 }
 
+// Sets each side road's limit this far above its delay today, rounded up to a whole second.
+void tighten_limits(Road &road, int percent) {
+  auto today = usual_delays(road, road.plan, -1000);
+  size_t at = 0;
+  for (auto &crossing : road.corridor.crossings) {
+    at += 2;  // The main road's two approaches come first.
+    for (auto &side : crossing.side_roads) {
+      side.delay_limit = std::ceil(today[at++] * (100 + percent) / 100);
+    }
+  }
+}
+
+// Tunes 60 roads, and checks how many get a new plan, and the average delay of the plans to use.
+void test_tight_limits(int percent, int fewest_adopted, double most_delay) {
+  const int road_count = 60;
+  int adopted = 0;
+  double delay = 0;
+  for (int64_t seed = 1; seed <= road_count; seed++) {
+    Road road = random_road(5, seed);
+    tighten_limits(road, percent);
+    Outcome outcome = tune_watched(road, {200, 150, 1000 * seed});
+    bool is_adopted = outcome.verdict == Verdict::adopted;
+    adopted += is_adopted;
+    delay += (is_adopted ? outcome.overall.challenger : outcome.overall.existing) / road_count;
+  }
+
+  std::printf("Limits %d%% above today: %d adopted, %.2f s of delay\n", percent, adopted, delay);
+  CHECK(adopted >= fewest_adopted && delay <= most_delay);
+}
+
 // Takes the traffic, delays and seeds to their limits, where a sum would overflow if it could.
 void test_extremes(int junction_count, int64_t confirmation_seeds) {
   Plan existing{120, std::vector<Junction>(junction_count, {0, {{55, 10, 5}, {55, 10, 5}}})};
@@ -124,9 +158,15 @@ void test_extremes(int junction_count, int64_t confirmation_seeds) {
 }  // namespace
 
 int main() {
+  // These are the slowest, so they run beside the rest.
+  std::thread tight[] = {std::thread(test_tight_limits, 3, 50, 18.0),
+                         std::thread(test_tight_limits, 10, 55, 16.0),
+                         std::thread(test_tight_limits, 20, 58, 14.0)};
+
   for (int64_t seed = 1; seed <= 10; seed++) test_road(random_road(5, seed), 200);
   for (int64_t seed = 1; seed <= 3; seed++) test_jammed_road(seed);
   test_road(random_road(40, 1), 600);
   test_extremes(5'000, 30);
   test_extremes(4, 1'000'000);
+  for (auto &thread : tight) thread.join();
 }
