@@ -21,7 +21,7 @@ None.
 - "Beats" means less delay for the average vehicle, with each approach weighted by its traffic, by more than the 95% margin of error.
 - A side road's limit is on its average delay over the confirmation seeds plus that average's margin, and not on each run.
 - The challenger has to meet a limit even if the existing plan breaks it, and still has to beat that plan. So one that only relieves the side road is reported, and not adopted.
-- The search aims for 90% of each side road's limit, to leave room for the margin of error.
+- The search holds a side road under its limit by about as much as it needs to pass confirmation, which is very little if its delay is steady. README.md has the rule.
 - One freak run, however large its delays, doesn't stall the search. Jams that recur are taken to be the plan's fault.
 - There's one challenger, the search's average over its last quarter, and it's confirmed once.
 - If the challenger is the existing plan, it's still measured, and the verdict is `same_plan`. Otherwise `over_limit` comes before `no_clear_gain`.

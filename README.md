@@ -18,13 +18,13 @@ The demo tunes four junctions in a small traffic model. Part of what it prints:
 
     The challenger is adopted.
 
-    Market  offset   0, greens 76 34
-    Temple  offset  48, greens 69 22 14
+    Market  offset   0, greens 81 29
+    Temple  offset  29, greens 69 22 14
 
-    Seconds per vehicle     existing challenger   gain
-    Market, outbound            25.8       11.9  +13.9 ± 0.4
-    Market, 1st Cross           20.7       36.2  -15.5 ± 0.3
-    Overall                     34.2       11.4  +22.8 ± 0.5
+    Seconds per vehicle     existing challenger   gain       challenger + margin  limit
+    Market, outbound            25.9        9.4  +16.5 ± 0.2
+    Market, 1st Cross           20.8       40.8  -20.0 ± 0.2      40.79 +   0.44     45
+    Overall                     34.5       10.6  +24.0 ± 0.2
 
 ## Call it
 
@@ -67,6 +67,20 @@ int main() {
 
 hosts/cpp/greenwave.hpp has the whole interface, and NOTES.md has the finer rules.
 
+## Room under a limit
+
+The search aims each side road under its limit by half a second, since greens are whole seconds, plus three and a half standard errors:
+
+    room = 0.5 + 3.5 × s × √(4 / rounds + 1 / confirmation_seeds)
+
+Here `s` is the standard deviation of that road's delay over the latest rounds: a quarter of `rounds`, up to 50, with the most extreme one left out. With the defaults, the room is 0.5 + 0.57 × `s`. It's an estimate, so it can cost you a gain, but confirmation still decides what's adopted. It falls short in these ways:
+
+- If a limit is closer to today's delay than the room, the search takes green from the main road, and the challenger can be worse than your plan. A delay whose standard deviation is a tenth of itself gets about 6% plus the half second. Loosen that limit, or use more rounds and seeds.
+- It's sometimes too little, and the verdict is `over_limit`. That happened on about 1 model road in 25 with limits 3% or 10% above today's delays. It's likelier with a short search, or where a second of green moves the delay by much more than a second.
+- Below about ten confirmation seeds, the margin grows faster than the room, so expect more `over_limit` on noisy roads.
+- The search's own moves count as variation, so a steady road gets a little more than its half second, and more again with few rounds or seeds.
+- A jam that came only once in the latest rounds adds no room, though it may come again in confirmation. Several add much more than a plan that avoids them needs, though a delay counts as at most twice its limit.
+
 ## What's proved
 
 For any input, and whatever the simulator reports:
@@ -86,7 +100,7 @@ What's proved of delays is about the confirmation trials, in whole milliseconds,
 ## What's only tested
 
 - That the search finds good plans. One that always returned your plan would keep every proof. It's a local search, so it may miss the best plan.
-- How the search uses its trials: that it scores the two plans of one seed against each other, aims for 90% of each limit, gets past a freak run, usually stops short of plans that keep jamming, averages its last quarter, and repeats for the same seed.
+- How the search uses its trials: that it scores the two plans of one seed against each other, keeps about the room that each side road needs, gets past a freak run, usually stops short of plans that keep jamming, averages its last quarter, and repeats for the same seed.
 - That a repaired plan is close to its proposal, and that offsets wrap the right way.
 - That a margin gives 95% confidence, if the noise is roughly bell-shaped. The claims share the code's values of Student's t, which are only proved to be from 1.96 to 12.706. Tests check those by integration, and the margins on simulated noise.
 - That the report's rounding is small. It agrees with a separate, plain version to a ten-millionth of a second.

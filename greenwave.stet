@@ -142,11 +142,13 @@ export fn tune(existing: Plan, approaches: [Approach], options: Options) -> Outc
   options.check()
 
   fresh_seed = options.first_seed + options.rounds
-  challenger = search(existing, approaches, options.rounds, options.first_seed) catch problem {
+  count = options.confirmation_seeds
+  challenger = search(
+    existing, approaches, options.rounds, options.first_seed, count,
+  ) catch problem {
     fail :run(problem)
   }
 
-  count = options.confirmation_seeds
   trials = confirm(existing, challenger, fresh_seed, count, approaches.size) catch problem {
     fail :run(problem)
   }

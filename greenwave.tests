@@ -330,6 +330,57 @@ test "limits just above today's varying delays usually let a better plan through
   expect adoptions >= 18
 }
 
+test "fewer confirmation seeds get a varying side road more room"
+    with Simulator = LinearRoad { swing: 0.1 } {
+  few = tune_two_junctions(60, Options { confirmation_seeds: 10 }).challenger
+  many = tune_two_junctions(60, Options { confirmation_seeds: 1000 }).challenger
+  for at in 0..2 {
+    expect few.junctions[at].phases[1].green > many.junctions[at].phases[1].green
+  }
+}
+
+// A LinearRoad whose first side road gridlocks on one seed, whatever the plan.
+type OneBadSeed { seed: Int }
+
+OneBadSeed is Simulator {
+  fn run(self, plan: Plan, seed: Int) -> Reply {
+    var reply = LinearRoad {}.run(plan, seed)
+    if seed == @seed and edit reply is :delays(delays) { delays[1] = 1800.0 }
+    reply
+  }
+}
+
+test "one gridlocked round doesn't cost the gain under a tight limit" {
+  with Simulator = OneBadSeed { seed: each(1..=200) } {
+    expect tune_two_junctions(52, Options {}).report.verdict == :adopted
+  }
+}
+
+// A LinearRoad on which each second of side green under 30 jams one more seed in forty.
+type SideJams {}
+
+SideJams is Simulator {
+  fn run(self, plan: Plan, seed: Int) -> Reply {
+    var reply = LinearRoad {}.run(plan, seed), traffic = random.new(seed)
+    for at, signal in plan.junctions {
+      is_jammed = traffic.below(40) < 30 - signal.phases[1].green
+      if is_jammed and edit reply is :delays(delays) { delays[2 * at + 1] = 1800.0 }
+    }
+
+    reply
+  }
+}
+
+test "jams that the search caused on side roads don't usually cost the gain"
+    with Simulator = SideJams {} {
+  var adoptions = 0
+  for first_seed in 1..100_000 by 1000 {
+    if tune_two_junctions(70, Options { first_seed }).report.verdict is :adopted { adoptions += 1 }
+  }
+
+  expect adoptions >= 75
+}
+
 // Draws a road with even greens, whose limits leave from just enough room for `swing` to plenty.
 fn random_road(edit rng: random.Rng, swing: F64) -> (Plan, List<Approach>) {
   green = 30 + rng.below(50)

@@ -1,29 +1,29 @@
-// The side road's target is 45 seconds, and the penalty is a half.
+// The side road's target starts at 49.5 seconds, and the penalty is a quarter.
 fn scorer() -> Scorer {
   roads = [
     Approach { road: :main, vehicles_per_hour: 900 },
     Approach { road: :side(50), vehicles_per_hour: 300 },
   ]
 
-  Scorer.new(roads, 2)
+  Scorer.new(roads, 2, Room.new(50, 150))
 }
 
 fn price_after(side_delays: [Milliseconds]) -> F64 {
   var priced = scorer()
   for delay in side_delays {
-    priced.update_prices(Trial { seed: 0, baseline: [0, delay], candidate: [0, delay] })
+    priced.learn(Trial { seed: 0, baseline: [0, delay], candidate: [0, delay] })
   }
 
-  // The side road has a quarter of the traffic, and the rest of this score is its price.
-  priced.score([0, 1000]) - 0.25
+  // A second over the target costs a quarter for the road's traffic, the penalty, and the price.
+  priced.score([0, 61_000]) - priced.score([0, 60_000]) - 0.5
 }
 
 test "up to a side road's target, the score is the overall delay" {
-  expect scorer().score([200_000, 45_000]) == 161.25
+  expect scorer().score([200_000, 49_500]) == 162.375
 }
 
 test "each second over the target is penalized" {
-  expect scorer().score([200_000, 49_000]) == 162.25 + 2.0
+  expect scorer().score([200_000, 53_500]) == 163.375 + 1.0
 }
 
 test "a price rises while its road is over the target, and then falls as far as zero" {
@@ -34,4 +34,21 @@ test "a price rises while its road is over the target, and then falls as far as 
 
 test "a gridlocked run raises a price no more than a bad one" {
   expect price_after([900_000_000]) == price_after([100_000])
+}
+
+test "a price doesn't push a road that's already at its target" {
+  var priced = scorer()
+  priced.learn(Trial { seed: 0, baseline: [0, 60_000], candidate: [0, 60_000] })
+  expect priced.score([200_000, 49_500]) == 162.375
+}
+
+test "a target is lowered by a delay that varies with the seed, and not by the nudges" {
+  var noisy = scorer(), nudged = scorer()
+  for delay in [30_000, 40_000, 30_000, 40_000] {
+    noisy.learn(Trial { seed: 0, baseline: [0, delay], candidate: [0, delay] })
+    nudged.learn(Trial { seed: 0, baseline: [0, delay], candidate: [0, 70_000 - delay] })
+  }
+
+  expect noisy.score([200_000, 49_500]) > 162.375
+  expect nudged.score([200_000, 49_500]) == 162.375
 }

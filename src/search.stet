@@ -8,6 +8,7 @@ import random
 import ./approach { Approach, are_usable }
 import ./plan { Plan, is_legal, is_safe_retiming }
 import ./proposal { Timing, balanced_greens, fits, repair, timings_of }
+import ./room { Room }
 import ./score { Scorer }
 import ./trial { RunProblem, Simulator, run_trial, were_replies_good }
 
@@ -18,9 +19,15 @@ const offset_nudge = 0.1
 // How many rounds the typical difference in score is averaged over.
 const memory_rounds = 10
 
-// Returns a challenger. Round `n` uses the seed `first_seed + n`.
-pub fn search(existing: Plan, approaches: [Approach], rounds: Int, first_seed: Int) -> Plan
-    fails RunProblem {
+// Returns a challenger. Round `n` uses the seed `first_seed + n`. The side roads are left enough
+// room to pass a confirmation on that many `confirmation_seeds`.
+pub fn search(
+  existing: Plan,
+  approaches: [Approach],
+  rounds: Int,
+  first_seed: Int,
+  confirmation_seeds: Int,
+) -> Plan fails RunProblem {
   proved require is_legal(existing) and are_usable(approaches)
   proved require rounds >= 1 and first_seed + rounds <= Int.max_value()
   claim before Simulator.run(plan, _) { is_safe_retiming(plan, existing) }
@@ -29,9 +36,11 @@ pub fn search(existing: Plan, approaches: [Approach], rounds: Int, first_seed: I
   claim if succeeds { Simulator.run.calls.size == 2 * rounds }
   claim succeeds == were_replies_good(approaches.size)
 
-  var rng = random.new(first_seed), scorer = Scorer.new(approaches, existing.junctions.size)
+  averaged_rounds = rounds.ceil_div(4)
+  first_averaged = rounds - averaged_rounds
+  room = Room.new(averaged_rounds, confirmation_seeds)
+  var rng = random.new(first_seed), scorer = Scorer.new(approaches, existing.junctions.size, room)
   var center = timings_of(existing), average = timings_of(existing), gains = GainHistory {}
-  first_averaged = rounds - rounds.ceil_div(4)
   for round in 0..rounds {
     progress = F64(round) / F64(rounds)
     nudge = random_nudge(edit rng, existing, 1.0 - 0.5 * progress)
@@ -40,7 +49,7 @@ pub fn search(existing: Plan, approaches: [Approach], rounds: Int, first_seed: I
     seed = first_seed + round
     trial = run_trial(repair(behind, existing), repair(ahead, existing), seed, approaches.size)
     gain = scorer.score(trial.baseline) - scorer.score(trial.candidate)
-    scorer.update_prices(trial)
+    scorer.learn(trial)
 
     if gains.weigh(gain, round) is some(strength) {
       // The direction is taken after balancing, which undoes any nudge below a minimum.
