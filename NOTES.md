@@ -4,8 +4,8 @@
 None.
 
 ## Rules that must always hold
-1. No plan that's tested or returned cuts a pedestrian minimum or changes a clearance time.
-2. In every such plan, each junction's phases add up to exactly the cycle, in whole seconds, and its offset lies within the cycle.
+1. No plan that's tested or returned cuts a pedestrian minimum or changes a clearance time, whatever its cycle.
+2. In every such plan, each junction's phases add up to exactly that plan's own cycle, in whole seconds, and its offset lies within that cycle.
 3. Two plans are only ever compared on the same seeds.
 4. The seeds that confirm a gain were never used in the search.
 5. We keep our existing plan unless the challenger beats it on those seeds.
@@ -13,9 +13,15 @@ None.
 7. The gains and losses that we're shown are the ones that were measured on those seeds.
 8. A side road is flagged exactly when its shown delay under the challenger, plus its shown `challenger_margin`, is over its limit.
 9. However close to a limit the search aims, a challenger is adopted only if it beats our plan on unused seeds with no side road flagged.
+10. Every plan that's tested or returned is our existing plan, untouched, or has an allowed cycle.
+11. A new cycle is adopted only if it beats the plan that we really run, with its own cycle, on unused seeds and with no side road flagged.
 
 ## Other rules
-- The cycle and the order of the phases never change. Nor does the first junction's offset, which is the reference for the rest.
+- With `min_cycle`, `max_cycle` and `cycle_step` all 0, only our existing cycle is allowed. Otherwise a cycle is allowed if it's in that range, is a multiple of the step (0 means 1), and fits every junction's minimums and clearances.
+- Unless all three are 0, `min_cycle` and `max_cycle` are from 1 to 600 and in order, `cycle_step` is from 0 to 600, and some cycle has to be allowed. A refusal for the last gives the shortest cycle that the minimums and clearances fit into.
+- Our existing cycle needn't be allowed, and we still keep our plan unless it's beaten. If it's the only one allowed, the runs and outcome are those of a fixed cycle.
+- Every plan in the search, and the challenger, has an allowed cycle. The search stops short of a cycle that takes a side road over its limit.
+- The order of the phases never changes. The first junction's offset is the reference for the rest, and is the remainder of our existing first offset divided by the plan's cycle.
 - A minimum green has to be at least a second, so no phase can be tuned away.
 - An existing plan that isn't legal is refused before any run.
 - "Beats" means less delay for the average vehicle, with each approach weighted by its traffic, by more than the 95% margin of error.
