@@ -3,6 +3,7 @@
 #include <thread>
 
 #include "check.hpp"
+#include "demo_road.hpp"
 #include "traffic.hpp"
 
 using namespace greenwave;
@@ -155,6 +156,29 @@ void test_extremes(int junction_count, int64_t confirmation_seeds) {
   check_safe(outcome.plan, existing);
 }
 
+// Checks a hash of every run and the outcome against the one from before cycles could be tuned.
+void test_fixed_cycle_is_as_it_was(Options options) {
+  uint64_t hash = 0;
+  auto add = [&](int64_t number) { hash = hash * 1'000'003 + number; };
+  auto simulate = [&](const Plan &plan, int64_t seed) {
+    for (int64_t number : numbers_of(plan)) add(number);
+    add(seed);
+    return demo::corridor.simulate(plan, seed);
+  };
+
+  Outcome outcome = tune(demo::existing, demo::corridor.approaches(), simulate, options);
+  for (int64_t number : numbers_of(outcome.plan)) add(number);
+  for (const auto &report : outcome.approaches) {
+    const Change &delay = report.delay;
+    for (double seconds :
+         {delay.existing, delay.challenger, delay.gain, delay.margin, report.challenger_margin}) {
+      add(std::llround(seconds * 1e6));
+    }
+  }
+  CHECK(outcome.verdict == Verdict::adopted && outcome.next_seed == 351);
+  CHECK(hash == 14098179788742799726u);
+}
+
 }  // namespace
 
 int main() {
@@ -163,6 +187,7 @@ int main() {
                          std::thread(test_tight_limits, 10, 55, 16.0),
                          std::thread(test_tight_limits, 20, 58, 14.0)};
 
+  test_fixed_cycle_is_as_it_was(default_options());
   for (int64_t seed = 1; seed <= 10; seed++) test_road(random_road(5, seed), 200);
   for (int64_t seed = 1; seed <= 3; seed++) test_jammed_road(seed);
   test_road(random_road(40, 1), 600);
