@@ -73,6 +73,9 @@ export fn tune(existing: Plan, approaches: [Approach], options: Options) -> Outc
   claim if succeeds { is_safe_retiming(result.plan, existing) }
   claim if succeeds { is_safe_retiming(result.challenger, existing) }
 
+  claim before Simulator.run(plan, _) { plan.cycle == existing.cycle }
+  claim if succeeds { result.challenger.cycle == existing.cycle }
+
   // The trials are what the simulator reported for the two plans, on seeds that were still unused.
   spec boundary = options.first_seed + options.rounds
 

@@ -90,13 +90,36 @@ pub spec fn is_safe_junction(junction: Junction, existing: Junction, cycle: Int)
     }
 }
 
-// Says that `plan` is legal, and differs from `existing` only in its greens, and its offsets after
-// the first.
+// Says that `plan` is legal at its own cycle, and differs from `existing` only in that cycle, its
+// greens, and its offsets after the first. The first is only wrapped into the cycle.
 pub spec fn is_safe_retiming(plan: Plan, existing: Plan) -> Bool {
-  plan.cycle == existing.cycle
-    and plan.junctions.size == existing.junctions.size
-    and every at, junction in plan.junctions {
-      is_safe_junction(junction, existing.junctions[at], existing.cycle)
-        and if at == 0 { junction.offset == existing.junctions[0].offset }
-    }
+  plan.junctions.size == existing.junctions.size and every at, junction in plan.junctions {
+    is_safe_junction(junction, existing.junctions[at], plan.cycle)
+      and if at == 0 { junction.offset == existing.junctions[0].offset % plan.cycle }
+  }
 }
+
+// Says that the cycle is long enough for every junction's minimums and clearances.
+pub spec fn has_time_for(cycle: Int, plan: Plan) -> Bool {
+  every junction in plan.junctions {
+    junction.phases.sum(phase => phase.min_green + phase.clearance) <= cycle
+  }
+}
+
+// Returns a legal plan with this one's rules and first offset, at any cycle that has time for them.
+// It's a frame for repairing proposals, and its greens aren't meant to be good ones.
+pub fn Plan.with_cycle(self, cycle: Int) -> Plan {
+  proved require is_legal(self) and cycle >= 1 and has_time_for(cycle, self)
+  claim result.cycle == cycle and is_safe_retiming(result, self)
+
+  if cycle == @cycle { return self }
+  Plan { cycle, junctions: @junctions.map(junction => junction.with_cycle(cycle)) }
+}
+
+fn Junction.with_cycle(self, cycle: Int) -> Junction {
+  var phases = @phases.map(phase => Phase { ..phase, green: phase.min_green })
+  phases[0].green += cycle - @shortest_cycle()
+  Junction { offset: @offset % cycle, phases }
+}
+
+fn Junction.shortest_cycle(self) -> Int { @phases.sum(phase => phase.min_green + phase.clearance) }

@@ -25,10 +25,29 @@ pub fn timings_of(plan: Plan) -> List<Timing> {
   })
 }
 
+// Carries a proposal from one plan's cycle to another's. Each green, and each offset's lag behind
+// the first, keeps its share of the cycle, and the greens are then balanced to fill it.
+pub fn rescaled(proposal: [Timing], from: Plan, to: Plan) -> List<Timing> {
+  proved require is_legal(from) and fits(proposal, from) and fits(proposal, to)
+  claim fits(result, to)
+
+  if from.cycle == to.cycle { return proposal }
+
+  ratio = F64(to.cycle) / F64(from.cycle)
+  List.filled_by(proposal.size, at => {
+    lag = proposal[at].offset - F64(from.junctions[0].offset)
+    greens = proposal[at].greens.map(green => green * ratio)
+    Timing {
+      offset: F64(to.junctions[0].offset) + lag * ratio,
+      greens: balanced_greens(greens, to.junctions[at].phases),
+    }
+  })
+}
+
 // Returns a legal plan that's close to the proposal, with the rules of the existing plan.
 pub fn repair(proposal: [Timing], existing: Plan) -> Plan {
   proved require is_legal(existing) and fits(proposal, existing)
-  claim is_safe_retiming(result, existing)
+  claim result.cycle == existing.cycle and is_safe_retiming(result, existing)
 
   var junctions = List.filled_by(proposal.size, at => {
     repair_junction(proposal[at], existing.junctions[at], existing.cycle)

@@ -70,3 +70,30 @@ test "no second could be moved to bring the greens much nearer" (tenths: [i16; 3
     }
   }
 }
+
+fn at_cycle(existing: Plan, cycle: Int) -> Plan {
+  frame = existing.with_cycle(cycle)
+  repair(rescaled(timings_of(existing), existing, frame), frame)
+}
+
+test "at another cycle, the greens are scaled, and the minimums and clearances aren't" {
+  existing = Plan { cycle: 90, junctions: [junction(0, [50, 30]), junction(0, [35, 30, 10])] }
+  expect at_cycle(existing, 90) == existing
+  expect at_cycle(existing, 180).junctions == [junction(0, [105, 65]), junction(0, [75, 65, 25])]
+  expect at_cycle(existing, 45).junctions == [junction(0, [23, 12]), junction(0, [10, 10, 10])]
+}
+
+test "a lag keeps its share of the cycle, wherever the first offset wraps to" {
+  existing = Plan { cycle: 90, junctions: [80, 20, 71].map(offset => junction(offset, [40, 40])) }
+  (cycle, offsets) = each((60, [20, 40, 14]), (120, [80, 0, 68]), (80, [0, 27, 72]))
+  expect at_cycle(existing, cycle).junctions.map(signal => signal.offset) == offsets
+}
+
+test "a plan is legal at every cycle that has time for it" {
+  for cycle in 45..=600 {
+    for plan in [two_junctions().with_cycle(cycle), at_cycle(two_junctions(), cycle)] {
+      plan.check()
+      expect plan.cycle == cycle
+    }
+  }
+}

@@ -30,9 +30,15 @@ pub fn search(
 ) -> Plan fails RunProblem {
   proved require is_legal(existing) and are_usable(approaches)
   proved require rounds >= 1 and first_seed + rounds <= Int.max_value()
-  claim before Simulator.run(plan, _) { is_safe_retiming(plan, existing) }
+  claim before Simulator.run(plan, _) {
+    is_safe_retiming(plan, existing) and plan.cycle == existing.cycle
+  }
+
   claim every Simulator.run(_, used) returned _ { first_seed <= used < first_seed + rounds }
-  claim if succeeds { is_safe_retiming(result, existing) }
+  claim if succeeds {
+    is_safe_retiming(result, existing) and result.cycle == existing.cycle
+  }
+
   claim if succeeds { Simulator.run.calls.size == 2 * rounds }
   claim succeeds == were_replies_good(approaches.size)
 
