@@ -1,9 +1,10 @@
-// Tunes the green times and offsets of the signals along a road, by trying plans in the caller's
-// simulator.
+// Tunes the cycle, green times and offsets of the signals along a road, by trying plans in the
+// caller's simulator.
 
 must not panic
 
 import ./src/approach { Approach, ApproachProblem, are_usable, check_approaches }
+import ./src/cycles { CycleProblem, CycleRange, allowed_cycles, is_allowed, is_usable }
 import ./src/plan { Plan, PlanProblem, is_legal, is_safe_retiming }
 import ./src/report {
   Report, describes, due_verdict, explains_flag, is_honest, is_honest_overall, judge, keeps_limits,
@@ -25,6 +26,12 @@ pub data Options {
   confirmation_seeds: Int = 150,
   // To tune again on unused seeds, pass the last outcome's `next_seed`.
   first_seed: Int = 1,
+  // The shortest and longest cycles to try, from 1 to 600 seconds. If these and `cycle_step` are
+  // all 0, the cycle stays fixed.
+  min_cycle: Int = 0,
+  max_cycle: Int = 0,
+  // Only multiples of this are tried, and 0 means 1.
+  cycle_step: Int = 0,
 }
 
 export fn default_options() -> Options { Options {} }
@@ -48,6 +55,7 @@ pub type Problem =
   | bad_confirmation_count
   | seeds_overflow
   | run(RunProblem)
+  | cycles(CycleProblem)
 
 export fn Problem.message(self) -> Text {
   match self {
@@ -57,6 +65,7 @@ export fn Problem.message(self) -> Text {
     :bad_confirmation_count => "confirmation_seeds has to be from 2 to {max_trials}"
     :seeds_overflow => "there aren't enough seeds after first_seed"
     :run(problem) => "{problem}"
+    :cycles(problem) => "{problem}"
   }
 }
 
@@ -73,12 +82,21 @@ export fn tune(existing: Plan, approaches: [Approach], options: Options) -> Outc
   claim if succeeds { is_safe_retiming(result.plan, existing) }
   claim if succeeds { is_safe_retiming(result.challenger, existing) }
 
-  claim before Simulator.run(plan, _) { plan.cycle == existing.cycle }
-  claim if succeeds { result.challenger.cycle == existing.cycle }
+  // Each has an allowed cycle, apart from the existing plan, which is only run to confirm against.
+  spec given = CycleRange {
+    min_cycle: options.min_cycle,
+    max_cycle: options.max_cycle,
+    step: options.cycle_step,
+  }
+
+  spec boundary = options.first_seed + options.rounds
+  claim before Simulator.run(plan, seed) {
+    is_allowed(plan.cycle, given, existing) or (plan == existing and seed >= boundary)
+  }
+
+  claim if succeeds { is_allowed(result.challenger.cycle, given, existing) }
 
   // The trials are what the simulator reported for the two plans, on seeds that were still unused.
-  spec boundary = options.first_seed + options.rounds
-
   claim if succeeds {
     confirm(existing, result.challenger, boundary) returned result.trials
   }
@@ -132,7 +150,10 @@ export fn tune(existing: Plan, approaches: [Approach], options: Options) -> Outc
   }
 
   // Bad input is refused before any run, and good input is never refused.
-  spec is_good_input = is_legal(existing) and are_usable(approaches) and are_valid(options)
+  spec is_good_input = is_legal(existing)
+    and are_usable(approaches)
+    and are_valid(options)
+    and is_usable(given, existing)
   claim if is_good_input { succeeds or fails :run(_) } else { fails and Simulator.run never called }
 
   // The first bad reply ends the tuning, and without one there's always an outcome.
@@ -143,11 +164,12 @@ export fn tune(existing: Plan, approaches: [Approach], options: Options) -> Outc
   existing.check() catch problem { fail :plan(problem) }
   check_approaches(approaches) catch problem { fail :approaches(problem) }
   options.check()
+  cycles = allowed_cycles(options.cycle_range(), existing) catch problem { fail :cycles(problem) }
 
   fresh_seed = options.first_seed + options.rounds
   count = options.confirmation_seeds
   challenger = search(
-    existing, approaches, options.rounds, options.first_seed, count,
+    existing, cycles, approaches, options.rounds, options.first_seed, count,
   ) catch problem {
     fail :run(problem)
   }
@@ -172,6 +194,10 @@ fn Options.check(self) fails Problem {
   // One seed would give no margin of error.
   if not 2 <= @confirmation_seeds <= max_trials { fail :bad_confirmation_count }
   if i128(@first_seed) + @rounds + @confirmation_seeds > Int.max_value() { fail :seeds_overflow }
+}
+
+fn Options.cycle_range(self) -> CycleRange {
+  CycleRange { min_cycle: @min_cycle, max_cycle: @max_cycle, step: @cycle_step }
 }
 
 fn confirm(

@@ -415,3 +415,115 @@ test "on nearly any road, a challenger keeps about the room that it needs to be 
   expect room <= fair_room
   expect adoptions >= if swing == 0.0 { 100 } else { 90 }
 }
+
+fn cycles_from(min_cycle: Int, max_cycle: Int, cycle_step: Int = 0) -> Options {
+  Options { min_cycle, max_cycle, cycle_step }
+}
+
+// A junction with two even greens, each with a minimum of 15 seconds and a clearance of 5.
+fn even_junction(cycle: Int, offset: Int = 0) -> Junction {
+  phase = Phase { green: cycle / 2 - 5, min_green: 15, clearance: 5 }
+  Junction { offset, phases: [phase, phase] }
+}
+
+fn one_junction(cycle: Int, offset: Int = 0) -> Plan {
+  Plan { cycle, junctions: [even_junction(cycle, offset)] }
+}
+
+// A road whose delays depend on nothing but the cycle.
+type ByCycle { delays: fn(F64) -> List<F64> }
+
+ByCycle is Simulator {
+  fn run(self, plan: Plan, _seed: Int) -> Reply { :delays(@delays(F64(plan.cycle))) }
+}
+
+fn share_of_cycle(cycle: F64, share: F64) -> List<F64> { [share * cycle] }
+fn falling_with_cycle(cycle: F64) -> List<F64> { [3000.0 / cycle] }
+
+test "a plan at another cycle is confirmed against ours as we gave it"
+    with Simulator = ByCycle { delays: share_of_cycle(_, 0.2) } {
+  existing = one_junction(150, offset: 130)
+  outcome = tune(existing, [main_road], cycles_from(100, 100))
+
+  plans = Simulator.run.calls.map(call => call.args.plan)
+  expect plans.size == 700 and plans.count(plan => plan == existing) == 150
+  for plan in plans[..400] + [outcome.challenger] {
+    expect plan.cycle == 100 and plan.junctions[0].offset == 30
+  }
+
+  expect outcome.report.overall.existing == 30.0 and outcome.report.overall.challenger == 20.0
+  expect outcome.report.verdict == :adopted and outcome.plan == outcome.challenger
+}
+
+test "our plan is kept unless it's beaten, even if its cycle isn't allowed"
+    with Simulator = ByCycle { delays: falling_with_cycle } {
+  existing = one_junction(150, offset: 130)
+  outcome = tune(existing, [main_road], cycles_from(100, 100))
+
+  overall = outcome.report.overall
+  expect overall.existing == 20.0 and overall.challenger == 30.0 and overall.gain == -10.0
+  expect outcome.report.verdict == :no_clear_gain and outcome.plan == existing
+}
+
+fn runs_and_outcome(options: Options) -> (List<Plan>, Outcome) {
+  existing = even_plan([7, 75, 60])
+  with Simulator = FakeRoad {} {
+    outcome = tune(existing, approaches_of(existing, 130), options)
+    (Simulator.run.calls.last_items(700).map(call => call.args.plan), outcome)
+  }
+}
+
+test "if only our cycle is allowed, the runs and outcome are those of a fixed cycle" {
+  options = each(cycles_from(90, 90), cycles_from(86, 94, 5), cycles_from(1, 179, 90))
+  expect runs_and_outcome(options) == runs_and_outcome(Options {})
+}
+
+test "a bad range of cycles is explained, and nothing is run" {
+  bad_min = "min_cycle has to be from 1 to 600"
+  bad_max = "max_cycle has to be from 1 to 600"
+  bad_step = "cycle_step has to be from 0 to 600"
+  none_allowed = "no cycle from min_cycle to max_cycle is a multiple of cycle_step and at least 40 "
+    + "seconds, which the minimums and clearances need"
+
+  (options, message) = each(
+    (cycles_from(0, 120), bad_min),
+    (cycles_from(60, 0), bad_max),
+    (cycles_from(-1, 120), bad_min),
+    (cycles_from(120, 60), "min_cycle is greater than max_cycle"),
+    (cycles_from(60, 601), bad_max),
+    (cycles_from(60, 120, -5), bad_step),
+    (cycles_from(60, 120, 601), bad_step),
+    (cycles_from(0, 0, 5), bad_min),
+    (cycles_from(61, 64, 5), none_allowed),
+  )
+
+  expect refusal(one_junction(90), 50, options) == message
+  expect Simulator.run never called
+}
+
+test "the widest range gives an outcome, with any step" with Simulator = FakeRoad {} {
+  expect refusal(one_junction(90), 50, cycles_from(1, 600, each(0, 600))) == "accepted"
+}
+
+// Its second junction needs 68 seconds for its minimums and clearances.
+fn plan_needing_68() -> Plan {
+  phases = [(45, 20), (30, 18), (30, 15)].map(((green, min_green)) => {
+    Phase { green, min_green, clearance: 5 }
+  })
+
+  Plan { cycle: 120, junctions: [even_junction(120), Junction { offset: 0, phases }] }
+}
+
+test "if no cycle is allowed, the refusal says how long one has to be" {
+  options = each(cycles_from(40, 67), cycles_from(40, 69, 5))
+  expect refusal(plan_needing_68(), 50, options).contains("at least 68 seconds")
+  expect Simulator.run never called
+}
+
+test "a cycle can be just long enough for the minimums and clearances"
+    with Simulator = ByCycle { delays: share_of_cycle(_, 0.25) } {
+  outcome = tune(plan_needing_68(), [main_road], cycles_from(40, 68))
+  expect outcome.report.verdict == :adopted and outcome.report.overall.gain == 13.0
+  expect outcome.plan.cycle == 68
+  expect outcome.plan.junctions[1].phases.map(phase => phase.green) == [20, 18, 15]
+}

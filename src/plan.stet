@@ -106,6 +106,15 @@ pub spec fn has_time_for(cycle: Int, plan: Plan) -> Bool {
   }
 }
 
+pub fn Plan.shortest_cycle(self) -> Int {
+  proved require is_legal(self)
+  claim has_time_for(result, self) and not has_time_for(result - 1, self)
+
+  var shortest = 0
+  for junction in @junctions { shortest = max(shortest, junction.shortest_cycle()) }
+  shortest
+}
+
 // Returns a legal plan with this one's rules and first offset, at any cycle that has time for them.
 // It's a frame for repairing proposals, and its greens aren't meant to be good ones.
 pub fn Plan.with_cycle(self, cycle: Int) -> Plan {

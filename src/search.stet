@@ -6,8 +6,9 @@ must not panic
 
 import random
 import ./approach { Approach, are_usable }
-import ./plan { Plan, is_legal, is_safe_retiming }
-import ./proposal { Timing, balanced_greens, fits, repair, timings_of }
+import ./cycles { nearest }
+import ./plan { Plan, has_time_for, is_legal, is_safe_retiming }
+import ./proposal { Timing, balanced_greens, fits, repair, rescaled, timings_of }
 import ./room { Room }
 import ./score { Scorer }
 import ./trial { RunProblem, Simulator, run_trial, were_replies_good }
@@ -19,24 +20,27 @@ const offset_nudge = 0.1
 // How many rounds the typical difference in score is averaged over.
 const memory_rounds = 10
 
-// Returns a challenger. Round `n` uses the seed `first_seed + n`. The side roads are left enough
-// room to pass a confirmation on that many `confirmation_seeds`.
+// Returns a challenger with one of the `cycles`. Round `n` uses the seed `first_seed + n`. The side
+// roads are left enough room to pass a confirmation on that many `confirmation_seeds`.
 pub fn search(
   existing: Plan,
+  cycles: [Int],
   approaches: [Approach],
   rounds: Int,
   first_seed: Int,
   confirmation_seeds: Int,
 ) -> Plan fails RunProblem {
   proved require is_legal(existing) and are_usable(approaches)
+  proved require cycles.size > 0
+  proved require every cycle in cycles { cycle >= 1 and has_time_for(cycle, existing) }
   proved require rounds >= 1 and first_seed + rounds <= Int.max_value()
   claim before Simulator.run(plan, _) {
-    is_safe_retiming(plan, existing) and plan.cycle == existing.cycle
+    is_safe_retiming(plan, existing) and cycles.has(plan.cycle)
   }
 
   claim every Simulator.run(_, used) returned _ { first_seed <= used < first_seed + rounds }
   claim if succeeds {
-    is_safe_retiming(result, existing) and result.cycle == existing.cycle
+    is_safe_retiming(result, existing) and cycles.has(result.cycle)
   }
 
   claim if succeeds { Simulator.run.calls.size == 2 * rounds }
@@ -46,31 +50,33 @@ pub fn search(
   first_averaged = rounds - averaged_rounds
   room = Room.new(averaged_rounds, confirmation_seeds)
   var rng = random.new(first_seed), scorer = Scorer.new(approaches, existing.junctions.size, room)
-  var center = timings_of(existing), average = timings_of(existing), gains = GainHistory {}
+  frame = existing.with_cycle(nearest(cycles, F64(existing.cycle)))
+  var center = rescaled(timings_of(existing), existing, frame)
+  var average = center, gains = GainHistory {}
   for round in 0..rounds {
     progress = F64(round) / F64(rounds)
-    nudge = random_nudge(edit rng, existing, 1.0 - 0.5 * progress)
-    behind = moved(center, nudge, -1.0, existing)
-    ahead = moved(center, nudge, 1.0, existing)
+    nudge = random_nudge(edit rng, frame, 1.0 - 0.5 * progress)
+    behind = moved(center, nudge, -1.0, frame)
+    ahead = moved(center, nudge, 1.0, frame)
     seed = first_seed + round
-    trial = run_trial(repair(behind, existing), repair(ahead, existing), seed, approaches.size)
+    trial = run_trial(repair(behind, frame), repair(ahead, frame), seed, approaches.size)
     gain = scorer.score(trial.baseline) - scorer.score(trial.candidate)
     scorer.learn(trial)
 
     if gains.weigh(gain, round) is some(strength) {
       // The direction is taken after balancing, which undoes any nudge below a minimum.
-      step = step_size(existing, progress) * strength
-      center = moved(center, difference(ahead, behind, existing), step, existing)
+      step = step_size(frame, progress) * strength
+      center = moved(center, difference(ahead, behind, frame), step, frame)
     }
 
     // The center never stops jittering, so the challenger is its average over the last quarter.
     if round >= first_averaged {
       weight = 1.0 / F64(round - first_averaged + 1)
-      average = moved(average, difference(center, average, existing), weight, existing)
+      average = moved(average, difference(center, average, frame), weight, frame)
     }
   }
 
-  repair(average, existing)
+  repair(average, frame)
 }
 
 type GainHistory { mean_square: F64 = 0.0, largest_square: F64 = 0.0 }

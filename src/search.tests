@@ -6,13 +6,18 @@ import ./trial { Reply }
 
 const no_limit = 10_000
 
+// Searches at the plan's own cycle.
+fn search_timings(existing: Plan, side_limit: Int, rounds: Int, first_seed: Int) -> Plan {
+  search(existing, [existing.cycle], approaches_of(existing, side_limit), rounds, first_seed, 150)
+}
+
 // The distance between two offsets, by the shorter way round a cycle of 90.
 fn distance(a: Int, b: Int) -> Int { min((a - b).floor_mod(90), (b - a).floor_mod(90)) }
 
 test "it finds the best greens and lags, though the seeds differ far more than the plans"
     with Simulator = FakeRoad {} {
   existing = even_plan([7, 7, 7, 7])
-  found = search(existing, approaches_of(existing, no_limit), 2000, each(0..8) * 10_000, 150)
+  found = search_timings(existing, no_limit, 2000, each(0..8) * 10_000)
 
   expect found.junctions[0].offset == 7
   for at, signal in found.junctions {
@@ -37,7 +42,7 @@ fn least_delay() -> F64 {
 
 test "a short search gets within 1% of the least delay" with Simulator = FakeRoad {} {
   existing = even_plan([7, 7, 7, 7])
-  found = search(existing, approaches_of(existing, no_limit), 200, each(0..10) * 1000, 150)
+  found = search_timings(existing, no_limit, 200, each(0..10) * 1000)
 
   expect true_delay(found) < 1.01 * least_delay() and 1.4 * least_delay() < true_delay(existing)
 }
@@ -55,9 +60,7 @@ FreakRun is Simulator {
 
 fn delay_despite(take freak: FreakRun) -> F64 {
   existing = even_plan([7, 7, 7, 7])
-  with Simulator = take freak {
-    true_delay(search(existing, approaches_of(existing, no_limit), 200, 0, 150))
-  }
+  with Simulator = take freak { true_delay(search_timings(existing, no_limit, 200, 0)) }
 }
 
 test "one gridlocked run doesn't stall the search" {
@@ -91,7 +94,7 @@ test "the search usually stops short of plans that keep jamming" {
   var improved = 0
   for attempt in 0..100 {
     with Simulator = JamProne {} {
-      found = search(existing, approaches_of(existing, no_limit), 200, attempt * 1000, 150)
+      found = search_timings(existing, no_limit, 200, attempt * 1000)
       if 40 < found.junctions[0].phases[0].green <= 50 { improved += 1 }
     }
   }
@@ -103,7 +106,7 @@ test "an offset crosses the end of the cycle, and can settle on it" {
   (start, best) = each((80, 10), (10, 80), (20, 0), (70, 0))
   existing = even_plan([0, start])
   with Simulator = FakeRoad { best_lag: best } {
-    found = search(existing, approaches_of(existing, no_limit), 100, 0, 150)
+    found = search_timings(existing, no_limit, 100, 0)
     expect distance(found.junctions[1].offset, best) <= 2
   }
 }
@@ -112,7 +115,7 @@ test "a side road is kept just inside its limit, however busy the main road is" 
   existing = even_plan([0, 30])
   with Simulator = FakeRoad { seed_noise: 0.0, congestion: each(2.0, 6.0) } {
     // With noise, a green of 30 gives a delay of 20.5, and one of 35 gives 17.3.
-    found = search(existing, approaches_of(existing, 21), 200, each(0..5) * 1000, 150)
+    found = search_timings(existing, 21, 200, each(0..5) * 1000)
     expect found.junctions.all(signal => 30 <= signal.phases[1].green <= 35)
   }
 }
@@ -120,13 +123,13 @@ test "a side road is kept just inside its limit, however busy the main road is" 
 test "a green that's best left at its minimum ends there"
     with Simulator = FakeRoad { congestion: 50.0 } {
   existing = even_plan([0])
-  found = search(existing, approaches_of(existing, no_limit), 100, 0, 150)
+  found = search_timings(existing, no_limit, 100, 0)
   expect found.junctions[0].phases.map(phase => phase.green) == [70, 10]
 }
 
 test "each round runs two different plans on its own seed" with Simulator = FakeRoad {} {
   existing = even_plan([0])
-  _ = search(existing, approaches_of(existing, no_limit), 20, 500, 150)
+  _ = search_timings(existing, no_limit, 20, 500)
 
   calls = Simulator.run.calls
   expect calls.map(call => call.args.seed) == List.filled_by(40, at => 500 + at / 2)
@@ -138,7 +141,7 @@ test "each round runs two different plans on its own seed" with Simulator = Fake
 test "nothing moves if every plan does the same" {
   existing = even_plan([0, 30])
   for _ in 0..20 { Simulator.run.answer_next(:delays([5.0, 5.0, 5.0, 5.0])) }
-  expect search(existing, approaches_of(existing, no_limit), 10, 0, 150) == existing
+  expect search_timings(existing, no_limit, 10, 0) == existing
 }
 
 // Rewards a long first green on one seed, and finds all plans alike on the others.
@@ -156,7 +159,7 @@ test "the challenger is the search's average over its last quarter" {
   (round, share) = each((20, 1.0), (30, 1.0), (31, 0.9), (38, 0.2))
   existing = Plan { cycle: 9010, junctions: [junction(0, [4500, 4500])] }
   with Simulator = OneClue { seed: round } {
-    found = search(existing, approaches_of(existing, no_limit), 40, 0, 150)
+    found = search_timings(existing, no_limit, 40, 0)
 
     greens = Simulator.run.calls.map(call => call.args.plan.junctions[0].phases[0].green)
     step = F64(greens[78] + greens[79]) / 2.0 - 4500.0
@@ -168,7 +171,7 @@ test "the challenger is the search's average over its last quarter" {
 test "on the shortest of cycles, no nudge is rounded away" with Simulator = OneClue { seed: -1 } {
   phases = List.filled(2, Phase { green: 2, min_green: 1, clearance: 0 })
   existing = Plan { cycle: 4, junctions: List.filled(2, Junction { offset: 0, phases }) }
-  _ = search(existing, approaches_of(existing, no_limit), 20, 0, 150)
+  _ = search_timings(existing, no_limit, 20, 0)
 
   for call in Simulator.run.calls {
     second = call.args.plan.junctions[1]
@@ -179,9 +182,7 @@ test "on the shortest of cycles, no nudge is rounded away" with Simulator = OneC
 fn plans_tried(first_seed: Int) -> List<Plan> {
   existing = even_plan([0, 30])
   with Simulator = OneClue { seed: first_seed + 5 } {
-    _ = search(existing, approaches_of(existing, no_limit), 20, first_seed, 150) catch e {
-      panic("{e}")
-    }
+    _ = search_timings(existing, no_limit, 20, first_seed) catch e { panic("{e}") }
 
     Simulator.run.calls.last_items(40).map(call => call.args.plan)
   }

@@ -96,7 +96,7 @@ void check_holds_up(const Road &road, const Outcome &outcome) {
 }
 
 void test_road(const Road &road, int64_t rounds) {
-  Outcome outcome = tune_watched(road, {rounds, 30, 1});
+  Outcome outcome = tune_watched(road, {rounds, 30, 1, 0, 0, 0});
   CHECK(outcome.verdict == Verdict::adopted);
   check_holds_up(road, outcome);
 }
@@ -128,7 +128,7 @@ void test_tight_limits(int percent, int fewest_adopted, double most_delay) {
   for (int64_t seed = 1; seed <= road_count; seed++) {
     Road road = random_road(5, seed);
     tighten_limits(road, percent);
-    Outcome outcome = tune_watched(road, {200, 150, 1000 * seed});
+    Outcome outcome = tune_watched(road, {200, 150, 1000 * seed, 0, 0, 0});
     bool is_adopted = outcome.verdict == Verdict::adopted;
     adopted += is_adopted;
     delay += (is_adopted ? outcome.overall.challenger : outcome.overall.existing) / road_count;
@@ -150,7 +150,7 @@ void test_extremes(int junction_count, int64_t confirmation_seeds) {
     return delays;
   };
 
-  Options options{200, confirmation_seeds, INT64_MAX - 200 - confirmation_seeds};
+  Options options{200, confirmation_seeds, INT64_MAX - 200 - confirmation_seeds, 0, 0, 0};
   Outcome outcome = tune(existing, approaches, simulate, options);
   CHECK(outcome.verdict == Verdict::adopted && outcome.next_seed == INT64_MAX);
   check_safe(outcome.plan, existing);
@@ -188,6 +188,7 @@ int main() {
                          std::thread(test_tight_limits, 20, 58, 14.0)};
 
   test_fixed_cycle_is_as_it_was(default_options());
+  test_fixed_cycle_is_as_it_was({200, 150, 1, 120, 120, 0});
   for (int64_t seed = 1; seed <= 10; seed++) test_road(random_road(5, seed), 200);
   for (int64_t seed = 1; seed <= 3; seed++) test_jammed_road(seed);
   test_road(random_road(40, 1), 600);
