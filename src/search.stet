@@ -7,6 +7,7 @@ must not panic
 import random
 import ./approach { Approach, are_usable }
 import ./cycles { nearest }
+import ./gains { GainHistory }
 import ./plan { Plan, has_time_for, is_legal, is_safe_retiming }
 import ./proposal { Timing, balanced_greens, fits, repair, rescaled, timings_of }
 import ./room { Room }
@@ -52,7 +53,7 @@ pub fn search(
   var rng = random.new(first_seed), scorer = Scorer.new(approaches, existing.junctions.size, room)
   frame = existing.with_cycle(nearest(cycles, F64(existing.cycle)))
   var center = rescaled(timings_of(existing), existing, frame)
-  var average = center, gains = GainHistory {}
+  var average = center, gains = GainHistory.new(memory_rounds)
   for round in 0..rounds {
     progress = F64(round) / F64(rounds)
     nudge = random_nudge(edit rng, frame, 1.0 - 0.5 * progress)
@@ -63,7 +64,7 @@ pub fn search(
     gain = scorer.score(trial.baseline) - scorer.score(trial.candidate)
     scorer.learn(trial)
 
-    if gains.weigh(gain, round) is some(strength) {
+    if gains.weigh(gain) is some(strength) {
       // The direction is taken after balancing, which undoes any nudge below a minimum.
       step = step_size(frame, progress) * strength
       center = moved(center, difference(ahead, behind, frame), step, frame)
@@ -77,25 +78,6 @@ pub fn search(
   }
 
   repair(average, frame)
-}
-
-type GainHistory { mean_square: F64 = 0.0, largest_square: F64 = 0.0 }
-
-// Records a round's gain, and returns it as a multiple of the typical gain, if there is one yet.
-// That makes the steps the same for a quiet road as for a jammed one.
-fn GainHistory.weigh(edit self, gain: F64, round: Int) -> F64? {
-  square = gain * gain
-  count = min(F64(round) + 1.0, F64(memory_rounds))
-
-  // This round's gain counts in full here, so even a freak run moves the search only a few steps.
-  typical = (@mean_square + (square - @mean_square) / count).sqrt()
-
-  // It's remembered as no more than the largest before it, or one freak run would stall the search.
-  // Jams that recur do shorten the later steps, which keeps the search from walking back into them.
-  @mean_square += (min(square, @largest_square) - @mean_square) / count
-  @largest_square = max(@largest_square, square)
-
-  if typical > 0.0 { gain / typical } else { none }
 }
 
 // The more timings there are, the less one round says about each, so the shorter its step is.
