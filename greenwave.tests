@@ -207,6 +207,12 @@ fn plan_from(sketches: [JunctionSketch]) -> Plan {
 
 fn length_of(signal: Junction) -> Int { signal.phases.sum(phase => phase.green + phase.clearance) }
 
+fn expect_safe(signal: Junction, rules: [Phase], cycle: Int) {
+  expect length_of(signal) == cycle and 0 <= signal.offset < cycle
+  expect signal.phases.map(phase => phase.clearance) == rules.map(phase => phase.clearance)
+  for at, phase in signal.phases { expect phase.green >= rules[at].min_green }
+}
+
 // Reports delays that have nothing to do with the plan, from zero up to `longest`.
 type Static { rng: random.Rng, longest: F64 }
 
@@ -231,10 +237,7 @@ test "on any road, with any delays, only safe plans are run" (
       tested = call.args.plan
       expect tested.cycle == existing.cycle and tested.junctions.size == existing.junctions.size
       for at, signal in tested.junctions {
-        rules = existing.junctions[at].phases
-        expect length_of(signal) == existing.cycle and 0 <= signal.offset < existing.cycle
-        expect signal.phases.map(phase => phase.clearance) == rules.map(phase => phase.clearance)
-        for index, phase in signal.phases { expect phase.green >= rules[index].min_green }
+        expect_safe(signal, existing.junctions[at].phases, existing.cycle)
       }
     }
   }
@@ -526,4 +529,168 @@ test "a cycle can be just long enough for the minimums and clearances"
   expect outcome.report.verdict == :adopted and outcome.report.overall.gain == 13.0
   expect outcome.plan.cycle == 68
   expect outcome.plan.junctions[1].phases.map(phase => phase.green) == [20, 18, 15]
+}
+
+fn best_at_80(cycle: F64) -> List<F64> { [10.0 + (cycle - 80.0).abs() / 2.0] }
+
+test "the best cycle is found, from above or below, in the usual number of runs"
+    with Simulator = ByCycle { delays: best_at_80 } {
+  (cycle, delay) = each((150, 45.0), (60, 20.0))
+  outcome = tune(one_junction(cycle), [main_road], cycles_from(60, 180))
+
+  expect Simulator.run.calls.size == 700 and outcome.next_seed == 351
+  expect outcome.report.overall.existing == delay
+  expect outcome.report.verdict == :adopted and 77 <= outcome.plan.cycle <= 83
+}
+
+test "the best cycle is found from either end of the widest range"
+    with Simulator = ByCycle { delays: best_at_80 } {
+  outcome = tune(one_junction(each(40, 600, 9000)), [main_road], cycles_from(1, 600))
+  expect 77 <= outcome.plan.cycle <= 83
+}
+
+test "only multiples of the step are run" with Simulator = ByCycle { delays: best_at_80 } {
+  outcome = tune(one_junction(150), [main_road], cycles_from(60, 180, 25))
+
+  expect Simulator.run.calls.all(call => call.args.plan.cycle is 75 | 100 | 125 | 150 | 175)
+  expect outcome.report.verdict == :adopted and outcome.plan.cycle == 75
+  expect outcome.report.overall.gain == 32.5
+}
+
+test "the cycle shortens only as far as the minimums and clearances let it"
+    with Simulator = ByCycle { delays: share_of_cycle(_, 0.25) } {
+  outcome = tune(plan_needing_68(), [main_road], cycles_from(40, 120, 5))
+
+  expect Simulator.run.calls.all(call => call.args.plan.cycle >= 70)
+  expect outcome.report.verdict == :adopted and outcome.plan.cycle == 70
+  expect outcome.report.overall.gain == 12.5
+}
+
+// The main road gains from a long cycle, and the side road waits for half of it.
+fn main_against_side(cycle: F64) -> List<F64> { [3600.0 / cycle, cycle / 2.0] }
+
+test "the cycle stops short of a side road's limit"
+    with Simulator = ByCycle { delays: main_against_side } {
+  outcome = tune(one_junction(90), [main_road, side_road(50)], cycles_from(60, 180))
+  expect outcome.report.verdict == :adopted and 94 <= outcome.plan.cycle <= 100
+}
+
+test "a cycle that starts far over a limit comes back to just inside it"
+    with Simulator = ByCycle { delays: main_against_side } {
+  existing = one_junction(each(120, 150, 180))
+  outcome = tune(existing, [main_road, side_road(50)], cycles_from(60, 180))
+  expect 94 <= outcome.challenger.cycle <= 100
+}
+
+test "if every allowed cycle is over a limit, our plan is kept with its own cycle"
+    with Simulator = ByCycle { delays: main_against_side } {
+  outcome = tune(one_junction(90), [main_road, side_road(50)], cycles_from(110, 180))
+  expect outcome.report.verdict == :over_limit and outcome.plan == one_junction(90)
+}
+
+// Two junctions that are 40 seconds apart, with a main road in each direction.
+type BothWays {}
+
+BothWays is Simulator {
+  fn run(self, plan: Plan, _seed: Int) -> Reply {
+    lag = plan.junctions[1].offset - plan.junctions[0].offset
+    :delays([lag - 40, lag + 40].map(miss => {
+      10.0 + F64(min(miss.floor_mod(plan.cycle), (-miss).floor_mod(plan.cycle)))
+    }))
+  }
+}
+
+test "the cycle and an offset move together, to a green wave both ways"
+    with Simulator = BothWays {} {
+  first = each(0, 85)
+  junctions = [first, (first + 40) % 100].map(offset => even_junction(100, offset))
+  options = Options { ..cycles_from(60, 120), first_seed: 1 + each(0..10) * 1000 }
+  report = tune(Plan { cycle: 100, junctions }, [main_road, main_road], options).report
+
+  expect report.overall.existing == 20.0
+  expect report.verdict == :adopted and report.overall.challenger <= 13.0
+}
+
+test "if the cycle makes no difference, it stays as it is"
+    with Simulator = ByCycle { delays: share_of_cycle(_, 0.0) } {
+  outcome = tune(one_junction(90, offset: 70), [main_road], cycles_from(60, 180))
+  expect outcome.report.verdict == :same_plan
+}
+
+// The delay is least at a cycle of 80, apart from one run that has a freak delay.
+type FreakCycleRun { number: Int, delay: F64, runs: Int = 0 }
+
+FreakCycleRun is Simulator {
+  fn run(edit self, plan: Plan, _seed: Int) -> Reply {
+    @runs += 1
+    :delays(if @runs == @number { [@delay] } else { best_at_80(F64(plan.cycle)) })
+  }
+}
+
+test "the best cycle is found despite any one freak run" {
+  delay = each(0.0, 1_000_000.0)
+  for number in 1..=400 {
+    with Simulator = FreakCycleRun { number, delay } {
+      options = Options { ..cycles_from(60, 180), confirmation_seeds: 2 }
+      expect 77 <= tune(one_junction(150), [main_road], options).challenger.cycle <= 83
+    }
+  }
+}
+
+// A short cycle saves a little delay, but each second under 100 jams one more seed in forty.
+type ShortCyclesJam {}
+
+ShortCyclesJam is Simulator {
+  fn run(self, plan: Plan, seed: Int) -> Reply {
+    var traffic = random.new(seed)
+    :delays([if traffic.below(40) < 100 - plan.cycle { 1800.0 } else { F64(plan.cycle) / 4.0 }])
+  }
+}
+
+test "the search usually stops short of cycles that keep jamming"
+    with Simulator = ShortCyclesJam {} {
+  var adoptions = 0
+  for first_seed in 1..100_000 by 1000 {
+    outcome = tune(one_junction(150), [main_road], Options { ..cycles_from(60, 180), first_seed })
+    if outcome.report.verdict is :adopted { adoptions += 1 }
+  }
+
+  expect adoptions >= 85
+}
+
+test "on any road, with any range of cycles, only safe plans with allowed cycles are run" (
+  first: JunctionSketch,
+  others: [JunctionSketch],
+  shortest: u8,
+  step: u8,
+  rounds: u8,
+) {
+  existing = plan_from([first] + others)
+  range = cycles_from(1 + shortest, 600 - shortest, step)
+  options = Options { ..range, rounds: 1 + rounds % 32, confirmation_seeds: 2 }
+  allowed = List.filled_by(601, cycle => {
+    options.min_cycle <= cycle <= options.max_cycle
+      and (step == 0 or cycle % step == 0)
+      and existing.junctions.all(signal => {
+        signal.phases.sum(phase => phase.min_green + phase.clearance) <= cycle
+      })
+  })
+
+  with Simulator = Static { rng: random.new(rounds), longest: 100.0 } {
+    expect (refusal(existing, 60, options) == "accepted") == allowed.has(true)
+
+    for at, call in Simulator.run.calls {
+      tested = call.args.plan
+      if at >= 2 * options.rounds and at % 2 == 0 {
+        expect tested == existing
+        continue
+      }
+
+      expect allowed[tested.cycle] and tested.junctions.size == existing.junctions.size
+      expect tested.junctions[0].offset == existing.junctions[0].offset % tested.cycle
+      for index, signal in tested.junctions {
+        expect_safe(signal, existing.junctions[index].phases, tested.cycle)
+      }
+    }
+  }
 }

@@ -50,6 +50,13 @@ pub fn Scorer.score(self, delays: [Milliseconds]) -> F64 {
   score
 }
 
+// How much better a trial's candidate scored than its baseline.
+pub fn Scorer.gain(self, trial: Trial) -> F64 {
+  proved require covers(trial, @approaches.size)
+
+  @score(trial.baseline) - @score(trial.candidate)
+}
+
 // Updates each side road's price and room.
 pub fn Scorer.learn(edit self, trial: Trial) {
   proved require covers(trial, @approaches.size)

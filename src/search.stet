@@ -1,12 +1,13 @@
 // Searches by simultaneous perturbation (SPSA). Each round nudges every green and offset at once,
 // runs that plan and its mirror image on one seed, and steps toward the one that did better. So a
-// round takes two runs, however many timings there are.
+// round takes two runs, however many timings there are. If there's a choice of cycles, some rounds
+// compare two of those instead.
 
 must not panic
 
 import random
 import ./approach { Approach, are_usable }
-import ./cycles { nearest }
+import ./cycle_search { CycleSearch }
 import ./gains { GainHistory }
 import ./plan { Plan, has_time_for, is_legal, is_safe_retiming }
 import ./proposal { Timing, balanced_greens, fits, repair, rescaled, timings_of }
@@ -51,23 +52,40 @@ pub fn search(
   first_averaged = rounds - averaged_rounds
   room = Room.new(averaged_rounds, confirmation_seeds)
   var rng = random.new(first_seed), scorer = Scorer.new(approaches, existing.junctions.size, room)
-  frame = existing.with_cycle(nearest(cycles, F64(existing.cycle)))
+
+  // The cycle holds still for the last quarter, so the challenger's timings are tuned for it.
+  var cycle_search = CycleSearch.new(cycles, existing.cycle, first_averaged)
+  var frame = existing.with_cycle(cycle_search.current())
   var center = rescaled(timings_of(existing), existing, frame)
   var average = center, gains = GainHistory.new(memory_rounds)
   for round in 0..rounds {
-    progress = F64(round) / F64(rounds)
-    nudge = random_nudge(edit rng, frame, 1.0 - 0.5 * progress)
-    behind = moved(center, nudge, -1.0, frame)
-    ahead = moved(center, nudge, 1.0, frame)
     seed = first_seed + round
-    trial = run_trial(repair(behind, frame), repair(ahead, frame), seed, approaches.size)
-    gain = scorer.score(trial.baseline) - scorer.score(trial.candidate)
-    scorer.learn(trial)
+    if cycle_search.pair(round) is some((shorter, longer)) {
+      baseline = plan_at(shorter, center, frame, existing)
+      trial = run_trial(baseline, plan_at(longer, center, frame, existing), seed, approaches.size)
 
-    if gains.weigh(gain) is some(strength) {
-      // The direction is taken after balancing, which undoes any nudge below a minimum.
-      step = step_size(frame, progress) * strength
-      center = moved(center, difference(ahead, behind, frame), step, frame)
+      // The scorer learns nothing here, since these plans may be far from the center.
+      cycle_search.step(scorer.gain(trial), round)
+    } else {
+      progress = F64(round) / F64(rounds)
+      nudge = random_nudge(edit rng, frame, 1.0 - 0.5 * progress)
+      behind = moved(center, nudge, -1.0, frame)
+      ahead = moved(center, nudge, 1.0, frame)
+      trial = run_trial(repair(behind, frame), repair(ahead, frame), seed, approaches.size)
+      gain = scorer.gain(trial)
+      scorer.learn(trial)
+
+      if gains.weigh(gain) is some(strength) {
+        // The direction is taken after balancing, which undoes any nudge below a minimum.
+        step = step_size(frame, progress) * strength
+        center = moved(center, difference(ahead, behind, frame), step, frame)
+      }
+    }
+
+    cycle = cycle_search.current()
+    if cycle != frame.cycle {
+      previous = replace(edit frame, existing.with_cycle(cycle))
+      center = rescaled(center, previous, frame)
     }
 
     // The center never stops jittering, so the challenger is its average over the last quarter.
@@ -78,6 +96,16 @@ pub fn search(
   }
 
   repair(average, frame)
+}
+
+// Returns the plan that `center`, which is timed for `frame`, becomes at another cycle.
+fn plan_at(cycle: Int, center: [Timing], frame: Plan, existing: Plan) -> Plan {
+  proved require is_legal(existing) and is_safe_retiming(frame, existing) and fits(center, frame)
+  proved require cycle >= 1 and has_time_for(cycle, existing)
+  claim result.cycle == cycle and is_safe_retiming(result, existing)
+
+  other = existing.with_cycle(cycle)
+  repair(rescaled(center, frame, other), other)
 }
 
 // The more timings there are, the less one round says about each, so the shorter its step is.
