@@ -575,6 +575,42 @@ test "the cycle stops short of a side road's limit"
   expect outcome.report.verdict == :adopted and 94 <= outcome.plan.cycle <= 100
 }
 
+test "with any step, the cycle stops short of any limit, and not far short"
+    with Simulator = ByCycle { delays: main_against_side } {
+  step = each(1, 2, 5, 10, 20, 25, 30, 40, 60)
+  for limit in 40..=70 {
+    outcome = tune(one_junction(50), [main_road, side_road(limit)], cycles_from(60, 180, step))
+    expect outcome.report.verdict == :adopted
+
+    // The road's room and the last nudges may cost 6% of the cycle, before it's rounded to a step.
+    shortest = 2 * limit * 94 / 100 / step * step
+    expect shortest <= outcome.plan.cycle <= 2 * limit
+  }
+}
+
+// The same road, on which each seed moves every delay by up to a tenth.
+type NoisyByCycle {}
+
+NoisyByCycle is Simulator {
+  fn run(self, plan: Plan, seed: Int) -> Reply {
+    var traffic = random.new(seed)
+    busyness = 0.9 + 0.2 * traffic.float()
+    :delays(main_against_side(F64(plan.cycle)).map(delay => busyness * delay))
+  }
+}
+
+test "a cycle that leaves a varying side road no room for its margin is usually passed over"
+    with Simulator = NoisyByCycle {} {
+  range = cycles_from(60, 180, each(1, 5, 10, 25))
+  var adoptions = 0
+  for first_seed in 1..100_000 by 1000 {
+    outcome = tune(one_junction(60), [main_road, side_road(50)], Options { ..range, first_seed })
+    if outcome.report.verdict is :adopted { adoptions += 1 }
+  }
+
+  expect adoptions >= 90
+}
+
 test "a cycle that starts far over a limit comes back to just inside it"
     with Simulator = ByCycle { delays: main_against_side } {
   existing = one_junction(each(120, 150, 180))

@@ -54,7 +54,7 @@ pub fn search(
   var rng = random.new(first_seed), scorer = Scorer.new(approaches, existing.junctions.size, room)
 
   // The cycle holds still for the last quarter, so the challenger's timings are tuned for it.
-  var cycle_search = CycleSearch.new(cycles, existing.cycle, first_averaged)
+  var cycle_search = CycleSearch.new(cycles, existing.cycle, approaches, first_averaged)
   var frame = existing.with_cycle(cycle_search.current())
   var center = rescaled(timings_of(existing), existing, frame)
   var average = center, gains = GainHistory.new(memory_rounds)
@@ -66,6 +66,7 @@ pub fn search(
 
       // The scorer learns nothing here, since these plans may be far from the center.
       cycle_search.step(scorer.gain(trial), round)
+      cycle_search.record(trial, (shorter, longer), round)
     } else {
       progress = F64(round) / F64(rounds)
       nudge = random_nudge(edit rng, frame, 1.0 - 0.5 * progress)
@@ -74,6 +75,7 @@ pub fn search(
       trial = run_trial(repair(behind, frame), repair(ahead, frame), seed, approaches.size)
       gain = scorer.gain(trial)
       scorer.learn(trial)
+      cycle_search.record(trial, (frame.cycle, frame.cycle), round)
 
       if gains.weigh(gain) is some(strength) {
         // The direction is taken after balancing, which undoes any nudge below a minimum.
