@@ -1,6 +1,8 @@
 // Tunes random roads in the traffic model, and checks each outcome from the engineers' side.
+#include <future>
 #include <map>
 #include <thread>
+#include <utility>
 
 #include "check.hpp"
 #include "demo_road.hpp"
@@ -37,8 +39,16 @@ Road random_road(int junction_count, int64_t seed) {
   return road;
 }
 
-void check_safe(const Plan &plan, const Plan &existing) {
-  CHECK(plan.cycle == existing.cycle && plan.junctions.size() == existing.junctions.size());
+void check_safe(const Plan &plan, const Plan &existing, Options options) {
+  if (options.max_cycle == 0) {
+    CHECK(plan.cycle == existing.cycle);
+  } else if (numbers_of(plan) != numbers_of(existing)) {
+    CHECK(options.min_cycle <= plan.cycle && plan.cycle <= options.max_cycle);
+    CHECK(options.cycle_step == 0 || plan.cycle % options.cycle_step == 0);
+  }
+
+  CHECK(plan.junctions.size() == existing.junctions.size());
+  CHECK(plan.junctions[0].offset == existing.junctions[0].offset % plan.cycle);
   for (size_t at = 0; at < plan.junctions.size(); at++) {
     const auto &phases = plan.junctions[at].phases, &rules = existing.junctions[at].phases;
     CHECK(0 <= plan.junctions[at].offset && plan.junctions[at].offset < plan.cycle);
@@ -56,13 +66,13 @@ void check_safe(const Plan &plan, const Plan &existing) {
 Outcome tune_watched(const Road &road, Options options) {
   std::map<int64_t, int> runs_by_seed;
   auto simulate = [&](const Plan &plan, int64_t seed) {
-    check_safe(plan, road.plan);
+    check_safe(plan, road.plan, options);
     runs_by_seed[seed]++;
     return road.corridor.simulate(plan, seed);
   };
 
   Outcome outcome = tune(road.plan, road.corridor.approaches(), simulate, options);
-  check_safe(outcome.plan, road.plan);
+  check_safe(outcome.plan, road.plan, options);
   CHECK(int64_t(runs_by_seed.size()) == options.rounds + options.confirmation_seeds);
   for (auto [seed, runs] : runs_by_seed) CHECK(runs == 2);
   return outcome;
@@ -138,8 +148,82 @@ void test_tight_limits(int percent, int fewest_adopted, double most_delay) {
   CHECK(adopted >= fewest_adopted && delay <= most_delay);
 }
 
+// Rescales a plan as an engineer might: each phase keeps its share of the time beyond the minimums.
+Road at_cycle(Road road, int64_t cycle) {
+  int64_t old_cycle = std::exchange(road.plan.cycle, cycle);
+  for (auto &junction : road.plan.junctions) {
+    int64_t needed = 0, left = cycle;
+    for (const auto &phase : junction.phases) needed += phase.min_green + phase.clearance;
+    for (auto &phase : junction.phases) {
+      int64_t spare = (phase.green - phase.min_green) * (cycle - needed) / (old_cycle - needed);
+      phase.green = phase.min_green + spare;
+      left -= phase.green + phase.clearance;
+    }
+    junction.phases[0].green += left;
+    junction.offset = junction.offset * cycle / old_cycle;
+  }
+  return road;
+}
+
+// The average vehicle's delay, on seeds that no tuning uses.
+double overall_delay(const Road &road, const Plan &plan) {
+  auto approaches = road.corridor.approaches();
+  auto delays = usual_delays(road, plan, -2000);
+  double total = 0, vehicles = 0;
+  for (size_t at = 0; at < approaches.size(); at++) {
+    total += delays[at] * approaches[at].vehicles_per_hour;
+    vehicles += approaches[at].vehicles_per_hour;
+  }
+  return total / vehicles;
+}
+
+// The delays of the plans to use, from each way of choosing a road's cycle.
+struct CycleComparison {
+  double fixed, best_of_five, tuned;
+  bool is_adopted;
+};
+
+CycleComparison compare_cycles(int64_t seed) {
+  Road road = at_cycle(random_road(6, seed), 120 + 10 * (seed % 7));
+  tighten_limits(road, 20);
+  auto delay_when_fixed = [&](const Road &start) {
+    return overall_delay(road, tune_watched(start, {200, 150, 1000 * seed, 0, 0, 0}).plan);
+  };
+
+  double best_of_five = INFINITY;
+  for (int64_t cycle : {90, 100, 120, 150, 180}) {
+    best_of_five = std::min(best_of_five, delay_when_fixed(at_cycle(road, cycle)));
+  }
+
+  Outcome tuned = tune_watched(road, {200, 150, 1000 * seed, 60, 180, 5});
+  return {delay_when_fixed(road), best_of_five, overall_delay(road, tuned.plan),
+          tuned.verdict == Verdict::adopted};
+}
+
+void test_tuned_cycles() {
+  const int road_count = 20;
+  std::vector<std::future<CycleComparison>> comparisons;
+  for (int64_t seed = 1; seed <= road_count; seed++) {
+    comparisons.push_back(std::async(std::launch::async, compare_cycles, seed));
+  }
+
+  double fixed = 0, best_of_five = 0, tuned = 0;
+  int adopted = 0;
+  for (auto &pending : comparisons) {
+    CycleComparison road = pending.get();
+    fixed += road.fixed / road_count;
+    best_of_five += road.best_of_five / road_count;
+    tuned += road.tuned / road_count;
+    adopted += road.is_adopted;
+  }
+
+  std::printf("Fixed cycle %.2f s, best of five %.2f s, tuned cycle %.2f s with %d adopted\n",
+              fixed, best_of_five, tuned, adopted);
+  CHECK(tuned < 0.8 * fixed && tuned <= 1.1 * best_of_five && adopted >= 16);
+}
+
 // Takes the traffic, delays and seeds to their limits, where a sum would overflow if it could.
-void test_extremes(int junction_count, int64_t confirmation_seeds) {
+void test_extremes(int junction_count, int64_t confirmation_seeds, bool tunes_cycle) {
   Plan existing{120, std::vector<Junction>(junction_count, {0, {{55, 10, 5}, {55, 10, 5}}})};
   std::vector<Approach> approaches(junction_count, side_road(1'000'000, 1'000'000));
   auto simulate = [](const Plan &plan, int64_t) {
@@ -151,9 +235,10 @@ void test_extremes(int junction_count, int64_t confirmation_seeds) {
   };
 
   Options options{200, confirmation_seeds, INT64_MAX - 200 - confirmation_seeds, 0, 0, 0};
+  if (tunes_cycle) options.min_cycle = 1, options.max_cycle = 600;
   Outcome outcome = tune(existing, approaches, simulate, options);
   CHECK(outcome.verdict == Verdict::adopted && outcome.next_seed == INT64_MAX);
-  check_safe(outcome.plan, existing);
+  check_safe(outcome.plan, existing, options);
 }
 
 // Checks a hash of every run and the outcome against the one from before cycles could be tuned.
@@ -192,7 +277,10 @@ int main() {
   for (int64_t seed = 1; seed <= 10; seed++) test_road(random_road(5, seed), 200);
   for (int64_t seed = 1; seed <= 3; seed++) test_jammed_road(seed);
   test_road(random_road(40, 1), 600);
-  test_extremes(5'000, 30);
-  test_extremes(4, 1'000'000);
+  for (bool tunes_cycle : {false, true}) {
+    test_extremes(5'000, 30, tunes_cycle);
+    test_extremes(4, 1'000'000, tunes_cycle);
+  }
+  test_tuned_cycles();
   for (auto &thread : tight) thread.join();
 }
