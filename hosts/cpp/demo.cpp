@@ -66,9 +66,15 @@ int main() {
   auto simulate = [](const greenwave::Plan &plan, int64_t seed) {
     return corridor.simulate(plan, seed);
   };
-  auto outcome = greenwave::tune(existing, corridor.approaches(), simulate);
+  auto options = greenwave::default_options();
+  options.min_cycle = 60;
+  options.max_cycle = 180;
+  options.cycle_step = 5;
+  auto outcome = greenwave::tune(existing, corridor.approaches(), simulate, options);
 
   std::printf("%s\n\n", describe(outcome.verdict));
+  std::printf("Cycle: %" PRId64 " s before, %" PRId64 " s after\n", existing.cycle,
+              outcome.plan.cycle);
   print_plan(outcome.plan);
   std::puts("");
   print_delays(outcome);
