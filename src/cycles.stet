@@ -65,6 +65,12 @@ pub fn allowed_cycles(range: CycleRange, existing: Plan) -> List<Int> fails Cycl
     }
   }
 
+  claim if succeeds {
+    every cycle in 1..=600 {
+      if is_allowed(cycle, range, existing) { result.has(cycle) }
+    }
+  }
+
   CycleRange { min_cycle, max_cycle, step } = range
   if min_cycle == 0 and max_cycle == 0 and step == 0 { return [existing.cycle] }
   if not 1 <= min_cycle <= longest_cycle { fail :bad_min_cycle }

@@ -111,7 +111,7 @@ pub fn Plan.shortest_cycle(self) -> Int {
   claim has_time_for(result, self) and not has_time_for(result - 1, self)
 
   var shortest = 0
-  for junction in @junctions { shortest = max(shortest, junction.shortest_cycle()) }
+  for junction in @junctions { shortest = max(shortest, needed_time(junction, @cycle)) }
   shortest
 }
 
@@ -122,13 +122,27 @@ pub fn Plan.with_cycle(self, cycle: Int) -> Plan {
   claim result.cycle == cycle and is_safe_retiming(result, self)
 
   if cycle == @cycle { return self }
-  Plan { cycle, junctions: @junctions.map(junction => junction.with_cycle(cycle)) }
+  Plan {
+    cycle,
+    junctions: @junctions.map(junction => junction_with_cycle(junction, @cycle, cycle)),
+  }
 }
 
-fn Junction.with_cycle(self, cycle: Int) -> Junction {
-  var phases = @phases.map(phase => Phase { ..phase, green: phase.min_green })
-  phases[0].green += cycle - @shortest_cycle()
-  Junction { offset: @offset % cycle, phases }
+fn junction_with_cycle(junction: Junction, own_cycle: Int, cycle: Int) -> Junction {
+  proved require is_legal_junction(junction, own_cycle)
+  proved require junction.phases.sum(phase => phase.min_green + phase.clearance) <= cycle
+  claim is_safe_junction(result, junction, cycle) and result.offset == junction.offset % cycle
+
+  var phases = junction.phases.map(phase => Phase { ..phase, green: phase.min_green })
+  phases[0].green += cycle - needed_time(junction, own_cycle)
+  Junction { offset: junction.offset % cycle, phases }
 }
 
-fn Junction.shortest_cycle(self) -> Int { @phases.sum(phase => phase.min_green + phase.clearance) }
+// Returns the total of a junction's minimums and clearances.
+fn needed_time(junction: Junction, cycle: Int) -> Int {
+  proved require is_legal_junction(junction, cycle)
+  claim result == junction.phases.sum(phase => phase.min_green + phase.clearance)
+  claim 1 <= result <= cycle
+
+  Int(junction.phases.sum(phase => i128(phase.min_green) + phase.clearance))
+}

@@ -40,6 +40,8 @@ pub fn search(
     is_safe_retiming(plan, existing) and cycles.has(plan.cycle)
   }
 
+  claim before Simulator.run(_, seed) { seed == first_seed + Simulator.run.calls.size / 2 }
+  claim before Simulator.run(_, _) { were_replies_good(approaches.size) }
   claim every Simulator.run(_, used) returned _ { first_seed <= used < first_seed + rounds }
   claim if succeeds {
     is_safe_retiming(result, existing) and cycles.has(result.cycle)
@@ -59,6 +61,9 @@ pub fn search(
   var center = rescaled(timings_of(existing), existing, frame)
   var average = center, gains = GainHistory.new(memory_rounds)
   for round in 0..rounds {
+    invariant is_safe_retiming(frame, existing) and cycles.has(frame.cycle)
+    invariant Simulator.run.calls.size == 2 * round and were_replies_good(approaches.size)
+
     seed = first_seed + round
     if cycle_search.pair(round) is some((shorter, longer)) {
       baseline = plan_at(shorter, center, frame, existing)
