@@ -21,6 +21,7 @@ None.
 - Unless all three are 0, `min_cycle` and `max_cycle` are from 1 to 600 and in order, `cycle_step` is from 0 to 600, and some cycle has to be allowed. A refusal for the last gives the shortest cycle that the minimums and clearances fit into.
 - Our existing cycle needn't be allowed, and we still keep our plan unless it's beaten. If it's the only one allowed, the runs and outcome are those of a fixed cycle.
 - Every plan in the search, and the challenger, has an allowed cycle. The search stops short of a cycle that takes a side road over its limit.
+- A search of one round has no time to compare cycles, and uses the allowed one that's nearest to ours, or the shorter of two.
 - The order of the phases never changes. The first junction's offset is the reference for the rest, and is the remainder of our existing first offset divided by the plan's cycle.
 - A minimum green has to be at least a second, so no phase can be tuned away.
 - An existing plan that isn't legal is refused before any run.
