@@ -588,7 +588,19 @@ test "with any step, the cycle stops short of any limit, and not far short"
   }
 }
 
-// The same road, on which each seed moves every delay by up to a tenth.
+// The main road gains from a short cycle, but under 93 seconds the side road's queue never clears.
+fn side_road_overflows(cycle: F64) -> List<F64> {
+  [cycle / 2.0, if cycle < 93.0 { 60.0 } else { 30.0 }]
+}
+
+test "the cycle also stops short of one that's too short for a side road"
+    with Simulator = ByCycle { delays: side_road_overflows } {
+  range = cycles_from(60, 180, each(1, 5, 10, 25))
+  outcome = tune(one_junction(each(120, 150, 180)), [main_road, side_road(50)], range)
+  expect outcome.report.verdict == :adopted and 93 <= outcome.plan.cycle <= 100
+}
+
+// `main_against_side`, where each seed moves every delay by up to a tenth.
 type NoisyByCycle {}
 
 NoisyByCycle is Simulator {
