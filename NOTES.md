@@ -1,7 +1,7 @@
 # Notes
 
 ## Open questions
-None.
+- What should happen if no legal plan can meet `max_red`? The ticket doesn't say. Two phases in a cycle of 90 can't both have a red under 45, for example, and any search would then break rule 1, 2 or 12. For now, a cycle that can't meet the cap isn't allowed, and if that leaves none, the tuning is refused before any run, with a message that names `max_red`.
 
 ## Rules that must always hold
 1. No plan that's tested or returned cuts a pedestrian minimum or changes a clearance time, whatever its cycle.
@@ -15,10 +15,14 @@ None.
 9. However close to a limit the search aims, a challenger is adopted only if it beats our plan on unused seeds with no side road flagged.
 10. Every plan that's tested or returned is our existing plan, untouched, or has an allowed cycle.
 11. A new cycle is adopted only if it beats the plan that we really run, with its own cycle, on unused seeds and with no side road flagged.
+12. With a cap, no plan in the search, and no challenger, has a red that's longer than `max_red`. A phase's red is its plan's cycle, less its own green and its own clearance time.
+13. With no cap, every run and outcome is what it was before `max_red` was added.
 
 ## Other rules
 - With `min_cycle`, `max_cycle` and `cycle_step` all 0, only our existing cycle is allowed. Otherwise a cycle is allowed if it's in that range, is a multiple of the step (0 means 1), and fits every junction's minimums and clearances.
 - Unless all three are 0, `min_cycle` and `max_cycle` are from 1 to 600 and in order, `cycle_step` is from 0 to 600, and some cycle has to be allowed. A refusal for the last gives the shortest cycle that the minimums and clearances fit into.
+- `max_red` is from 0 to 600, and 0 means no cap. With a cap, a cycle is only allowed if some legal plan at that cycle meets it, and that goes for a fixed cycle too. A range that would be refused without the cap gets the same refusal with it.
+- Our existing plan may be over the cap. It's still measured as we gave it, and kept unless it's beaten. The search then starts from the nearest greens that meet the cap.
 - Our existing cycle needn't be allowed, and we still keep our plan unless it's beaten. If it's the only one allowed, the runs and outcome are those of a fixed cycle.
 - Every plan in the search, and the challenger, has an allowed cycle. The search stops short of a cycle that takes a side road over its limit.
 - A search of one round has no time to compare cycles, and uses the allowed one that's nearest to ours, or the shorter of two.
