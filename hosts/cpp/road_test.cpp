@@ -241,8 +241,8 @@ void test_extremes(int junction_count, int64_t confirmation_seeds, bool tunes_cy
   check_safe(outcome.plan, existing, options);
 }
 
-// Checks a hash of every run and the outcome against the one from before cycles could be tuned.
-void test_fixed_cycle_is_as_it_was(Options options) {
+// Tunes the demo's road, and returns a hash of every run and the outcome.
+uint64_t demo_hash(Options options) {
   uint64_t hash = 0;
   auto add = [&](int64_t number) { hash = hash * 1'000'003 + number; };
   auto simulate = [&](const Plan &plan, int64_t seed) {
@@ -261,7 +261,15 @@ void test_fixed_cycle_is_as_it_was(Options options) {
     }
   }
   CHECK(outcome.verdict == Verdict::adopted && outcome.next_seed == 351);
-  CHECK(hash == 14098179788742799726u);
+  return hash;
+}
+
+// The first hash is from before cycles could be tuned, and the last from before reds had a cap.
+void test_demo_road_is_as_it_was() {
+  const uint64_t at_fixed_cycle = 14098179788742799726u;
+  CHECK(demo_hash(default_options()) == at_fixed_cycle);
+  CHECK(demo_hash({200, 150, 1, 120, 120, 0}) == at_fixed_cycle);
+  CHECK(demo_hash({200, 150, 1, 60, 180, 5}) == 9449089453620141258u);
 }
 
 }  // namespace
@@ -272,8 +280,7 @@ int main() {
                          std::thread(test_tight_limits, 10, 55, 16.0),
                          std::thread(test_tight_limits, 20, 58, 14.0)};
 
-  test_fixed_cycle_is_as_it_was(default_options());
-  test_fixed_cycle_is_as_it_was({200, 150, 1, 120, 120, 0});
+  test_demo_road_is_as_it_was();
   for (int64_t seed = 1; seed <= 10; seed++) test_road(random_road(5, seed), 200);
   for (int64_t seed = 1; seed <= 3; seed++) test_jammed_road(seed);
   test_road(random_road(40, 1), 600);
