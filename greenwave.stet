@@ -169,7 +169,13 @@ export fn tune(existing: Plan, approaches: [Approach], options: Options) -> Outc
   fresh_seed = options.first_seed + options.rounds
   count = options.confirmation_seeds
   challenger = search(
-    existing, cycles, approaches, options.rounds, options.first_seed, count,
+    existing,
+    cycles,
+    0,
+    approaches,
+    options.rounds,
+    options.first_seed,
+    count,
   ) catch problem {
     fail :run(problem)
   }

@@ -5,6 +5,7 @@ must not panic
 import ./plan {
   Junction, Phase, Plan, is_legal, is_legal_junction, is_safe_junction, is_safe_retiming,
 }
+import ./red_cap { RedCap, least_green }
 
 // A junction's times in seconds, which needn't be whole or legal. The offset isn't wrapped into the
 // cycle until it's repaired, so that offsets on either side of the cycle's end can be averaged.
@@ -27,11 +28,12 @@ pub fn timings_of(plan: Plan) -> List<Timing> {
 
 // Carries a proposal from one plan's cycle to another's. Each green, and each offset's lag behind
 // the first, keeps its share of the cycle, and the greens are then balanced to fill it.
-pub fn rescaled(proposal: [Timing], from: Plan, to: Plan) -> List<Timing> {
+pub fn rescaled(proposal: [Timing], from: Plan, to: Plan, max_red: RedCap) -> List<Timing> {
   proved require is_legal(from) and fits(proposal, from) and fits(proposal, to)
   claim fits(result, to)
 
-  if from.cycle == to.cycle { return proposal }
+  // With a cap, the greens are balanced even at the same cycle, since they may be over it.
+  if from.cycle == to.cycle and max_red == 0 { return proposal }
 
   ratio = F64(to.cycle) / F64(from.cycle)
   List.filled_by(proposal.size, at => {
@@ -39,18 +41,19 @@ pub fn rescaled(proposal: [Timing], from: Plan, to: Plan) -> List<Timing> {
     greens = proposal[at].greens.map(green => green * ratio)
     Timing {
       offset: F64(to.junctions[0].offset) + lag * ratio,
-      greens: balanced_greens(greens, to.junctions[at].phases),
+      greens: balanced_greens(greens, to.junctions[at].phases, to.cycle, max_red),
     }
   })
 }
 
-// Returns a legal plan that's close to the proposal, with the rules of the existing plan.
-pub fn repair(proposal: [Timing], existing: Plan) -> Plan {
+// Returns a legal plan that's close to the proposal, with the rules of the existing plan and no red
+// over the cap.
+pub fn repair(proposal: [Timing], existing: Plan, max_red: RedCap) -> Plan {
   proved require is_legal(existing) and fits(proposal, existing)
   claim result.cycle == existing.cycle and is_safe_retiming(result, existing)
 
   var junctions = List.filled_by(proposal.size, at => {
-    repair_junction(proposal[at], existing.junctions[at], existing.cycle)
+    repair_junction(proposal[at], existing.junctions[at], existing.cycle, max_red)
   })
 
   // The first offset is the reference for the rest, and a float may not have held it exactly.
@@ -58,39 +61,45 @@ pub fn repair(proposal: [Timing], existing: Plan) -> Plan {
   Plan { cycle: existing.cycle, junctions }
 }
 
-fn repair_junction(timing: Timing, existing: Junction, cycle: Int) -> Junction {
+fn repair_junction(timing: Timing, existing: Junction, cycle: Int, max_red: RedCap) -> Junction {
   proved require is_legal_junction(existing, cycle) and timing.greens.size == existing.phases.size
   claim is_safe_junction(result, existing, cycle)
 
   // An offset is circular, so one that rounds to the cycle's end is zero.
   offset = timing.offset.round().floor_mod(F64(cycle)).to_int_clamped(0, cycle - 1)
-  greens = balanced_greens(timing.greens, existing.phases)
-  Junction { offset, phases: whole_phases(greens, existing.phases, cycle) }
+  greens = balanced_greens(timing.greens, existing.phases, cycle, max_red)
+  Junction { offset, phases: whole_phases(greens, existing.phases, cycle, max_red) }
 }
 
-// Returns the nearest greens that meet their minimums and fill the cycle. They all move by the same
-// amount, apart from those that stop at their minimums.
-pub fn balanced_greens(greens: [F64], phases: [Phase]) -> List<F64> {
+// Returns the nearest greens that meet their minimums and the cap, and fill the cycle. They all
+// move by the same amount, apart from those that stop at their least.
+pub fn balanced_greens(greens: [F64], phases: [Phase], cycle: Int, max_red: RedCap) -> List<F64> {
   proved require greens.size == phases.size
   claim result.size == phases.size
 
   var spare = 0.0
-  for phase in phases { spare += F64(phase.green) - F64(phase.min_green) }
+  for phase in phases {
+    spare += F64(phase.green) - F64(least_green(phase, cycle, max_red))
+  }
 
   // The cut is the least that lets every set of phases fit in the spare time, and the sets that
   // decide it are those that ask for the most.
-  extras = List.filled_by(phases.size, at => greens[at] - F64(phases[at].min_green))
+  extras =
+    List.filled_by(phases.size, at => { greens[at] - F64(least_green(phases[at], cycle, max_red)) })
+
   var cut = -F64.infinity(), asked = 0.0
   for rank, extra in extras.sorted_by(each => -each) {
     asked += extra
     cut = max(cut, (asked - spare) / F64(rank + 1))
   }
 
-  List.filled_by(phases.size, at => max(greens[at] - cut, F64(phases[at].min_green)))
+  List.filled_by(phases.size, at => {
+    max(greens[at] - cut, F64(least_green(phases[at], cycle, max_red)))
+  })
 }
 
 // Rounds the moments when phases change, and not their lengths, so that the errors don't add up.
-fn whole_phases(greens: [F64], existing: [Phase], cycle: Int) -> List<Phase> {
+fn whole_phases(greens: [F64], existing: [Phase], cycle: Int, max_red: RedCap) -> List<Phase> {
   proved require greens.size == existing.size and existing.size > 0
   proved require existing.sum(phase => phase.green + phase.clearance) == cycle
   proved require every phase in existing {
@@ -105,16 +114,17 @@ fn whole_phases(greens: [F64], existing: [Phase], cycle: Int) -> List<Phase> {
       and phase.clearance == existing[at].clearance
   }
 
-  spare = Int(existing.sum(phase => i128(phase.green) - phase.min_green))
+  spare = Int(existing.sum(phase => i128(phase.green) - least_green(phase, cycle, max_red)))
   var phases = List<Phase>(), wanted = 0.0, given = 0
   for at, phase in existing {
     invariant phases.sum(each => each.green + each.clearance)
-      == existing[..at].sum(each => each.min_green + each.clearance) + given
+      == existing[..at].sum(each => least_green(each, cycle, max_red) + each.clearance) + given
     invariant 0 <= given <= spare and if at == existing.size { given == spare }
 
-    wanted += greens[at] - F64(phase.min_green)
+    least = least_green(phase, cycle, max_red)
+    wanted += greens[at] - F64(least)
     due = if at == existing.size - 1 { spare } else { wanted.round().to_int_clamped(given, spare) }
-    phases.push(Phase { ..phase, green: phase.min_green + (due - given) })
+    phases.push(Phase { ..phase, green: least + (due - given) })
     given = due
   }
 

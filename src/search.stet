@@ -11,6 +11,7 @@ import ./cycle_search { CycleSearch }
 import ./gains { GainHistory }
 import ./plan { Plan, has_time_for, is_legal, is_safe_retiming }
 import ./proposal { Timing, balanced_greens, fits, repair, rescaled, timings_of }
+import ./red_cap { RedCap }
 import ./room { Room }
 import ./score { Scorer }
 import ./trial { RunProblem, Simulator, run_trial, were_replies_good }
@@ -22,11 +23,13 @@ const offset_nudge = 0.1
 // How many rounds the typical difference in score is averaged over.
 const memory_rounds = 10
 
-// Returns a challenger with one of the `cycles`. Round `n` uses the seed `first_seed + n`. The side
-// roads are left enough room to pass a confirmation on that many `confirmation_seeds`.
+// Returns a challenger with one of the `cycles`, each of which has to be able to meet `max_red`.
+// Round `n` uses the seed `first_seed + n`. The side roads are left enough room to pass a
+// confirmation on that many `confirmation_seeds`.
 pub fn search(
   existing: Plan,
   cycles: [Int],
+  max_red: RedCap,
   approaches: [Approach],
   rounds: Int,
   first_seed: Int,
@@ -58,7 +61,7 @@ pub fn search(
   // The cycle holds still for the last quarter, so the challenger's timings are tuned for it.
   var cycle_search = CycleSearch.new(cycles, existing.cycle, approaches, first_averaged)
   var frame = existing.with_cycle(cycle_search.current())
-  var center = rescaled(timings_of(existing), existing, frame)
+  var center = rescaled(timings_of(existing), existing, frame, max_red)
   var average = center, gains = GainHistory.new(memory_rounds)
   for round in 0..rounds {
     invariant is_safe_retiming(frame, existing) and cycles.has(frame.cycle)
@@ -66,8 +69,9 @@ pub fn search(
 
     seed = first_seed + round
     if cycle_search.pair(round) is some((shorter, longer)) {
-      baseline = plan_at(shorter, center, frame, existing)
-      trial = run_trial(baseline, plan_at(longer, center, frame, existing), seed, approaches.size)
+      baseline = plan_at(shorter, center, frame, existing, max_red)
+      candidate = plan_at(longer, center, frame, existing, max_red)
+      trial = run_trial(baseline, candidate, seed, approaches.size)
 
       // The scorer learns nothing here, since these plans may be far from the center.
       cycle_search.step(scorer.gain(trial), round)
@@ -75,44 +79,46 @@ pub fn search(
     } else {
       progress = F64(round) / F64(rounds)
       nudge = random_nudge(edit rng, frame, 1.0 - 0.5 * progress)
-      behind = moved(center, nudge, -1.0, frame)
-      ahead = moved(center, nudge, 1.0, frame)
-      trial = run_trial(repair(behind, frame), repair(ahead, frame), seed, approaches.size)
+      behind = moved(center, nudge, -1.0, frame, max_red)
+      ahead = moved(center, nudge, 1.0, frame, max_red)
+      baseline = repair(behind, frame, max_red)
+      candidate = repair(ahead, frame, max_red)
+      trial = run_trial(baseline, candidate, seed, approaches.size)
       gain = scorer.gain(trial)
       scorer.learn(trial)
       cycle_search.record(trial, (frame.cycle, frame.cycle), round)
 
       if gains.weigh(gain) is some(strength) {
-        // The direction is taken after balancing, which undoes any nudge below a minimum.
+        // The direction is taken after balancing, which undoes any nudge past a minimum or the cap.
         step = step_size(frame, progress) * strength
-        center = moved(center, difference(ahead, behind, frame), step, frame)
+        center = moved(center, difference(ahead, behind, frame), step, frame, max_red)
       }
     }
 
     cycle = cycle_search.current()
     if cycle != frame.cycle {
       previous = replace(edit frame, existing.with_cycle(cycle))
-      center = rescaled(center, previous, frame)
+      center = rescaled(center, previous, frame, max_red)
     }
 
     // The center never stops jittering, so the challenger is its average over the last quarter.
     if round >= first_averaged {
       weight = 1.0 / F64(round - first_averaged + 1)
-      average = moved(average, difference(center, average, frame), weight, frame)
+      average = moved(average, difference(center, average, frame), weight, frame, max_red)
     }
   }
 
-  repair(average, frame)
+  repair(average, frame, max_red)
 }
 
 // Returns the plan that `center`, which is timed for `frame`, becomes at another cycle.
-fn plan_at(cycle: Int, center: [Timing], frame: Plan, existing: Plan) -> Plan {
+fn plan_at(cycle: Int, center: [Timing], frame: Plan, existing: Plan, max_red: RedCap) -> Plan {
   proved require is_legal(existing) and is_safe_retiming(frame, existing) and fits(center, frame)
   proved require cycle >= 1 and has_time_for(cycle, existing)
   claim result.cycle == cycle and is_safe_retiming(result, existing)
 
   other = existing.with_cycle(cycle)
-  repair(rescaled(center, frame, other), other)
+  repair(rescaled(center, frame, other, max_red), other, max_red)
 }
 
 // The more timings there are, the less one round says about each, so the shorter its step is.
@@ -148,13 +154,20 @@ fn random_sign(edit rng: random.Rng) -> F64 {
 }
 
 // Returns `start + factor * direction`, with its greens balanced to fill the cycle.
-fn moved(start: [Timing], direction: [Timing], factor: F64, existing: Plan) -> List<Timing> {
+fn moved(
+  start: [Timing],
+  direction: [Timing],
+  factor: F64,
+  existing: Plan,
+  max_red: RedCap,
+) -> List<Timing> {
   proved require fits(start, existing) and fits(direction, existing)
   claim fits(result, existing)
 
   List.filled_by(start.size, at => {
     timing = sum(start[at], direction[at], factor)
-    Timing { ..timing, greens: balanced_greens(timing.greens, existing.junctions[at].phases) }
+    phases = existing.junctions[at].phases
+    Timing { ..timing, greens: balanced_greens(timing.greens, phases, existing.cycle, max_red) }
   })
 }
 

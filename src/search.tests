@@ -7,8 +7,15 @@ import ./trial { Reply }
 const no_limit = 10_000
 
 // Searches at the plan's own cycle.
-fn search_timings(existing: Plan, side_limit: Int, rounds: Int, first_seed: Int) -> Plan {
-  search(existing, [existing.cycle], approaches_of(existing, side_limit), rounds, first_seed, 150)
+fn search_timings(
+  existing: Plan,
+  side_limit: Int,
+  rounds: Int,
+  first_seed: Int,
+  max_red: RedCap = 0,
+) -> Plan {
+  approaches = approaches_of(existing, side_limit)
+  search(existing, [existing.cycle], max_red, approaches, rounds, first_seed, 150)
 }
 
 // The distance between two offsets, by the shorter way round a cycle of 90.
@@ -125,6 +132,13 @@ test "a green that's best left at its minimum ends there"
   existing = even_plan([0])
   found = search_timings(existing, no_limit, 100, 0)
   expect found.junctions[0].phases.map(phase => phase.green) == [70, 10]
+}
+
+test "a search that starts far over the cap still finds the best greens within it"
+    with Simulator = FakeRoad { run_noise: 0.0 } {
+  existing = Plan { cycle: 90, junctions: [junction(0, each([10, 70], [70, 10]))] }
+  found = search_timings(existing, no_limit, 200, 0, max_red: 60)
+  expect found.junctions[0].phases.map(phase => phase.green) == [50, 30]
 }
 
 test "each round runs two different plans on its own seed" with Simulator = FakeRoad {} {
