@@ -1,7 +1,7 @@
 # Notes
 
 ## Open questions
-- What should happen if no legal plan can meet `max_red`? The ticket doesn't say. Two phases in a cycle of 90 can't both have a red under 45, for example, and any search would then break rule 1, 2 or 12. For now, a cycle that can't meet the cap isn't allowed, and if that leaves none, the tuning is refused before any run, with a message that names `max_red`.
+- What should happen if no legal plan can meet `max_red`? The ticket doesn't say. Two phases in a cycle of 90 can't both have a red under 45, for example, and any search would then break rule 1, 2 or 12. For now, the search leaves out any cycle that can't meet the cap, and if that leaves none, the tuning is refused before any run, with a message that names `max_red`.
 
 ## Rules that must always hold
 1. No plan that's tested or returned cuts a pedestrian minimum or changes a clearance time, whatever its cycle.
@@ -21,11 +21,11 @@
 ## Other rules
 - With `min_cycle`, `max_cycle` and `cycle_step` all 0, only our existing cycle is allowed. Otherwise a cycle is allowed if it's in that range, is a multiple of the step (0 means 1), and fits every junction's minimums and clearances.
 - Unless all three are 0, `min_cycle` and `max_cycle` are from 1 to 600 and in order, `cycle_step` is from 0 to 600, and some cycle has to be allowed. A refusal for the last gives the shortest cycle that the minimums and clearances fit into.
-- `max_red` is from 0 to 600, and 0 means no cap. With a cap, a cycle is only allowed if some legal plan at that cycle meets it, and that goes for a fixed cycle too. A range that would be refused without the cap gets the same refusal with it.
+- `max_red` is from 0 to 600, and 0 means no cap. With a cap, the search only uses the allowed cycles at which some legal plan meets it, and a fixed cycle is never changed to meet it. A range that would be refused without the cap gets the same refusal with it.
 - Our existing plan may be over the cap. It's still measured as we gave it, and kept unless it's beaten. The search then starts from the nearest greens that meet the cap.
 - Our existing cycle needn't be allowed, and we still keep our plan unless it's beaten. If it's the only one allowed, the runs and outcome are those of a fixed cycle.
 - Every plan in the search, and the challenger, has an allowed cycle. The search stops short of a cycle that takes a side road over its limit.
-- A search of one round has no time to compare cycles, and uses the allowed one that's nearest to ours, or the shorter of two.
+- A search of one round has no time to compare cycles, and of those that it may use, it takes the nearest to ours, or the shorter of two.
 - The order of the phases never changes. The first junction's offset is the reference for the rest, and is the remainder of our existing first offset divided by the plan's cycle.
 - A minimum green has to be at least a second, so no phase can be tuned away.
 - An existing plan that isn't legal is refused before any run.

@@ -6,6 +6,7 @@ must not panic
 import ./src/approach { Approach, ApproachProblem, are_usable, check_approaches }
 import ./src/cycles { CycleProblem, CycleRange, allowed_cycles, is_allowed, is_usable }
 import ./src/plan { Plan, PlanProblem, is_legal, is_safe_retiming }
+import ./src/red_cap { RedCap, can_meet_cap, longest_cap }
 import ./src/report {
   Report, describes, due_verdict, explains_flag, is_honest, is_honest_overall, judge, keeps_limits,
   max_trials, saving,
@@ -32,6 +33,9 @@ pub data Options {
   max_cycle: Int = 0,
   // Only multiples of this are tried, and 0 means 1.
   cycle_step: Int = 0,
+  // The longest that any phase may stay red in the search's plans and the challenger, up to 600
+  // seconds. A red is the cycle less that phase's green and clearance, and 0 means no cap.
+  max_red: Int = 0,
 }
 
 export fn default_options() -> Options { Options {} }
@@ -56,6 +60,8 @@ pub type Problem =
   | seeds_overflow
   | run(RunProblem)
   | cycles(CycleProblem)
+  | bad_max_red
+  | max_red_too_short
 
 export fn Problem.message(self) -> Text {
   match self {
@@ -66,6 +72,8 @@ export fn Problem.message(self) -> Text {
     :seeds_overflow => "there aren't enough seeds after first_seed"
     :run(problem) => "{problem}"
     :cycles(problem) => "{problem}"
+    :bad_max_red => "max_red has to be from 0 to {longest_cap}"
+    :max_red_too_short => "no legal plan with an allowed cycle keeps every red within max_red"
   }
 }
 
@@ -164,18 +172,15 @@ export fn tune(existing: Plan, approaches: [Approach], options: Options) -> Outc
   existing.check() catch problem { fail :plan(problem) }
   check_approaches(approaches) catch problem { fail :approaches(problem) }
   options.check()
-  cycles = allowed_cycles(options.cycle_range(), existing) catch problem { fail :cycles(problem) }
+  max_red = RedCap.of(options.max_red) else fail :bad_max_red
+  allowed = allowed_cycles(options.cycle_range(), existing) catch problem { fail :cycles(problem) }
+  cycles = allowed.filter(cycle => can_meet_cap(existing, cycle, max_red))
+  if cycles.is_empty() { fail :max_red_too_short }
 
   fresh_seed = options.first_seed + options.rounds
   count = options.confirmation_seeds
   challenger = search(
-    existing,
-    cycles,
-    0,
-    approaches,
-    options.rounds,
-    options.first_seed,
-    count,
+    existing, cycles, max_red, approaches, options.rounds, options.first_seed, count,
   ) catch problem {
     fail :run(problem)
   }

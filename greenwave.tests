@@ -742,3 +742,156 @@ test "on any road, with any range of cycles, only safe plans with allowed cycles
     }
   }
 }
+
+// A main road whose delay depends on the cycle and the first green.
+type ByGreen { delay: fn(F64, F64) -> F64 }
+
+ByGreen is Simulator {
+  fn run(self, plan: Plan, _seed: Int) -> Reply {
+    :delays([@delay(F64(plan.cycle), F64(plan.junctions[0].phases[0].green))])
+  }
+}
+
+fn rest_of_cycle(cycle: F64, green: F64) -> F64 { cycle - green }
+fn first_green(_cycle: F64, green: F64) -> F64 { green }
+fn falling_with_both(cycle: F64, green: F64) -> F64 { 3600.0 / cycle + (100.0 - green) / 10.0 }
+
+fn plans_run() -> List<Plan> { Simulator.run.calls.map(call => call.args.plan) }
+fn greens_of(plan: Plan) -> List<Int> { plan.junctions[0].phases.map(phase => phase.green) }
+
+fn reds_of(plan: Plan) -> List<Int> {
+  phases = plan.junctions.flat_map(signal => signal.phases)
+  phases.map(phase => plan.cycle - phase.green - phase.clearance)
+}
+
+// Makes a plan for one junction, from each phase's green, minimum and clearance.
+fn plan_of(times: [(Int, Int, Int)]) -> Plan {
+  phases = times.map(((green, min_green, clearance)) => Phase { green, min_green, clearance })
+  signal = Junction { offset: 0, phases }
+  Plan { cycle: length_of(signal), junctions: [signal] }
+}
+
+test "the search goes right up to the cap, and no further"
+    with Simulator = ByGreen { delay: rest_of_cycle } {
+  outcome = tune(one_junction(90), [main_road], Options { max_red: 50 })
+
+  expect plans_run().size == 700
+  expect plans_run().flat_map(greens_of).all(green => 35 <= green <= 45)
+  expect outcome.plan == plan_of([(45, 15, 5), (35, 15, 5)])
+  expect outcome.report.verdict == :adopted and outcome.report.overall.gain == 5.0
+}
+
+test "with no cap, or the longest, only the minimums stop the search"
+    with Simulator = ByGreen { delay: rest_of_cycle } {
+  outcome = tune(one_junction(90), [main_road], Options { max_red: each(0, 600) })
+  expect greens_of(outcome.plan) == [65, 15]
+  expect outcome.report.verdict == :adopted and outcome.report.overall.gain == 25.0
+}
+
+fn plan_with_red_of_65() -> Plan { plan_of([(60, 15, 5), (20, 15, 5)]) }
+
+test "our plan may be over the cap, and is still measured as we gave it"
+    with Simulator = ByGreen { delay: first_green } {
+  outcome = tune(plan_with_red_of_65(), [main_road], Options { max_red: 50 })
+
+  plans = plans_run()
+  expect plans[..400].flat_map(greens_of).all(green => 35 <= green <= 45)
+  expect plans.count(plan => plan == plan_with_red_of_65()) == 150
+  expect greens_of(outcome.plan) == [35, 45]
+  expect outcome.report.verdict == :adopted and outcome.report.overall.gain == 25.0
+}
+
+test "our plan is kept unless it's beaten, even if it's over the cap"
+    with Simulator = ByGreen { delay: rest_of_cycle } {
+  outcome = tune(plan_with_red_of_65(), [main_road], Options { max_red: 50 })
+
+  expect greens_of(outcome.challenger) == [45, 35]
+  expect outcome.report.overall.existing == 30.0 and outcome.report.overall.challenger == 45.0
+  expect outcome.report.verdict == :no_clear_gain and outcome.plan == plan_with_red_of_65()
+}
+
+test "each phase's red leaves out its own clearance"
+    with Simulator = ByGreen { delay: rest_of_cycle } {
+  existing = plan_of([(50, 20, 6), (30, 12, 4), (25, 12, 5)])
+  outcome = tune(existing, [main_road], Options { max_red: 95 })
+
+  expect greens_of(outcome.plan) == [64, 21, 20]
+  expect outcome.report.verdict == :adopted and outcome.report.overall.gain == 14.0
+}
+
+test "the cap holds while the cycle is tuned"
+    with Simulator = ByGreen { delay: falling_with_both } {
+  outcome = tune(one_junction(90), [main_road], Options { ..cycles_from(60, 100, 5), max_red: 60 })
+
+  expect plans_run().flat_map(greens_of).all(green => green <= 55)
+  expect outcome.report.verdict == :adopted and outcome.plan.cycle == 100
+  expect 53 <= greens_of(outcome.plan)[0] <= 55
+}
+
+test "cycles that are too long to meet the cap are left out, even if one is ours"
+    with Simulator = ByCycle { delays: falling_with_cycle } {
+  options = Options { ..cycles_from(60, 180), max_red: 60 }
+  outcome = tune(one_junction(each(90, 150)), [main_road], options)
+
+  expect plans_run()[..400].flat_map(reds_of).all(red => red <= 60)
+  expect outcome.challenger == one_junction(120)
+}
+
+test "a cap that only our plan meets gives the same plan"
+    with Simulator = ByGreen { delay: rest_of_cycle } {
+  expect tune(one_junction(90), [main_road], Options { max_red: 45 }).report.verdict == :same_plan
+}
+
+test "a cap that's out of range is explained, and nothing is run" {
+  max_red = each(Int.min_value(), -1, 601, Int.max_value())
+  expect refusal(one_junction(90), 50, Options { max_red }) == "max_red has to be from 0 to 600"
+  expect Simulator.run never called
+}
+
+test "a cap that no plan can meet is explained, and nothing is run" {
+  (existing, options) = each(
+    (one_junction(90), Options { max_red: 44 }),
+    (one_junction(90), Options { ..cycles_from(100, 180), max_red: 49 }),
+    (plan_needing_68(), Options { ..cycles_from(1, 600), max_red: 47 }),
+    (one_junction(Int.max_value() - 1), Options { max_red: 600 }),
+  )
+
+  expect refusal(existing, 50, options)
+    == "no legal plan with an allowed cycle keeps every red within max_red"
+  expect Simulator.run never called
+}
+
+// Tries every way to share a cycle among three phases.
+fn has_plan_within(max_red: Int, cycle: Int, phases: [Phase]) -> Bool {
+  needs = phases.map(phase => phase.min_green + phase.clearance)
+  for first in needs[0]..cycle {
+    for second in needs[1]..cycle {
+      third = cycle - first - second
+      reds = [second + third, first + third, first + second]
+      if third >= needs[2] and reds.all(red => red <= max_red) { return true }
+    }
+  }
+
+  false
+}
+
+test "a cap is refused only if no plan meets it, and is otherwise met" (seed: i32) {
+  var rng = random.new(seed)
+  existing = plan_of(List.filled_by(3, _ => (8 + rng.below(8), 1 + rng.below(8), rng.below(4))))
+  shortest = existing.shortest_cycle() + rng.below(5)
+  max_red = shortest / 2 + rng.below(shortest / 2)
+  range = cycles_from(shortest, shortest + 9)
+  options = Options { ..range, max_red, rounds: 1 + rng.below(20), confirmation_seeds: 2 }
+  can_be_met = List.filled_by(10, extra => shortest + extra).any(cycle => {
+    has_plan_within(max_red, cycle, existing.junctions[0].phases)
+  })
+
+  with Simulator = Static { rng, longest: 100.0 } {
+    expect (refusal(existing, 60, options) == "accepted") == can_be_met
+    for at, tested in plans_run() {
+      if at >= 2 * options.rounds and at % 2 == 0 { continue }
+      expect reds_of(tested).all(red => red <= max_red)
+      expect_safe(tested.junctions[0], existing.junctions[0].phases, tested.cycle)
+    }
+  }
+}

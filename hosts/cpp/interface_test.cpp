@@ -36,7 +36,7 @@ std::string error_of(const Plan &plan, const std::vector<Approach> &roads,
 }
 
 void test_adopted_outcome() {
-  Outcome outcome = tune(existing, approaches, favoring(50), {100, 7, 600, 0, 0, 0});
+  Outcome outcome = tune(existing, approaches, favoring(50), {100, 7, 600, 0, 0, 0, 0});
   CHECK(outcome.verdict == Verdict::adopted);
   CHECK(numbers_of(outcome.plan) == numbers_of({90, {{17, {{50, 12, 4}, {30, 15, 6}}}}}));
   CHECK(std::abs(outcome.overall.gain - 90) < 1e-9);
@@ -62,7 +62,7 @@ void test_gain_within_its_margin() {
     return delays;
   };
 
-  Outcome outcome = tune(existing, approaches, simulate, {100, 2, 600, 0, 0, 0});
+  Outcome outcome = tune(existing, approaches, simulate, {100, 2, 600, 0, 0, 0, 0});
   CHECK(outcome.verdict == Verdict::no_clear_gain);
   CHECK(numbers_of(outcome.plan) == numbers_of(existing));
   CHECK(outcome.approaches[0].delay.gain == 55 && outcome.overall.gain == 49.5);
@@ -76,7 +76,8 @@ void test_flagged_by_its_margin() {
     return std::vector<double>{favoring(50)(plan, 0)[0], 28.0 + 2 * (seed % 2)};
   };
 
-  Outcome outcome = tune(existing, {main_road(900), side_road(100, 41)}, simulate, {100, 2, 600, 0, 0, 0});
+  Outcome outcome =
+      tune(existing, {main_road(900), side_road(100, 41)}, simulate, {100, 2, 600, 0, 0, 0, 0});
   const ApproachReport &side = outcome.approaches[1];
   CHECK(outcome.verdict == Verdict::over_limit && side.is_over_limit);
   CHECK(side.delay.challenger == 29 && std::abs(side.challenger_margin - 12.706) < 1e-9);
@@ -104,14 +105,28 @@ void test_errors() {
 }
 
 void test_cycle_options() {
-  Outcome outcome = tune(existing, approaches, favoring(50), {100, 7, 600, 101, 149, 60});
+  Outcome outcome = tune(existing, approaches, favoring(50), {100, 7, 600, 101, 149, 60, 0});
   CHECK(numbers_of(outcome.plan) == numbers_of({120, {{17, {{50, 12, 4}, {60, 15, 6}}}}}));
 
   try {
-    tune(existing, approaches, favoring(50), {100, 7, 600, 1, 36, 0});
+    tune(existing, approaches, favoring(50), {100, 7, 600, 1, 36, 0, 0});
     CHECK(false);
   } catch (const Error &error) {
     CHECK(std::string(error.what()).find("at least 37 seconds") != std::string::npos);
+  }
+}
+
+void test_max_red_option() {
+  Outcome outcome = tune(existing, approaches, favoring(50), {100, 7, 600, 0, 0, 0, 51});
+  CHECK(numbers_of(outcome.plan) == numbers_of({90, {{17, {{47, 12, 4}, {33, 15, 6}}}}}));
+
+  for (int64_t max_red : {-1, 44, 601}) {
+    try {
+      tune(existing, approaches, favoring(50), {100, 7, 600, 0, 0, 0, max_red});
+      CHECK(false);
+    } catch (const Error &error) {
+      CHECK(std::string(error.what()).find("max_red") != std::string::npos);
+    }
   }
 }
 
@@ -218,6 +233,7 @@ int main() {
   test_plan_with_no_spare_time();
   test_errors();
   test_cycle_options();
+  test_max_red_option();
   test_simulator_throws();
   test_threads_keep_their_own_simulators();
   test_tuning_inside_a_run();

@@ -106,7 +106,7 @@ void check_holds_up(const Road &road, const Outcome &outcome) {
 }
 
 void test_road(const Road &road, int64_t rounds) {
-  Outcome outcome = tune_watched(road, {rounds, 30, 1, 0, 0, 0});
+  Outcome outcome = tune_watched(road, {rounds, 30, 1, 0, 0, 0, 0});
   CHECK(outcome.verdict == Verdict::adopted);
   check_holds_up(road, outcome);
 }
@@ -138,7 +138,7 @@ void test_tight_limits(int percent, int fewest_adopted, double most_delay) {
   for (int64_t seed = 1; seed <= road_count; seed++) {
     Road road = random_road(5, seed);
     tighten_limits(road, percent);
-    Outcome outcome = tune_watched(road, {200, 150, 1000 * seed, 0, 0, 0});
+    Outcome outcome = tune_watched(road, {200, 150, 1000 * seed, 0, 0, 0, 0});
     bool is_adopted = outcome.verdict == Verdict::adopted;
     adopted += is_adopted;
     delay += (is_adopted ? outcome.overall.challenger : outcome.overall.existing) / road_count;
@@ -187,7 +187,7 @@ CycleComparison compare_cycles(int64_t seed) {
   Road road = at_cycle(random_road(6, seed), 120 + 10 * (seed % 7));
   tighten_limits(road, 20);
   auto delay_when_fixed = [&](const Road &start) {
-    return overall_delay(road, tune_watched(start, {200, 150, 1000 * seed, 0, 0, 0}).plan);
+    return overall_delay(road, tune_watched(start, {200, 150, 1000 * seed, 0, 0, 0, 0}).plan);
   };
 
   double best_of_five = INFINITY;
@@ -195,7 +195,7 @@ CycleComparison compare_cycles(int64_t seed) {
     best_of_five = std::min(best_of_five, delay_when_fixed(at_cycle(road, cycle)));
   }
 
-  Outcome tuned = tune_watched(road, {200, 150, 1000 * seed, 60, 180, 5});
+  Outcome tuned = tune_watched(road, {200, 150, 1000 * seed, 60, 180, 5, 0});
   return {delay_when_fixed(road), best_of_five, overall_delay(road, tuned.plan),
           tuned.verdict == Verdict::adopted};
 }
@@ -234,7 +234,7 @@ void test_extremes(int junction_count, int64_t confirmation_seeds, bool tunes_cy
     return delays;
   };
 
-  Options options{200, confirmation_seeds, INT64_MAX - 200 - confirmation_seeds, 0, 0, 0};
+  Options options{200, confirmation_seeds, INT64_MAX - 200 - confirmation_seeds, 0, 0, 0, 0};
   if (tunes_cycle) options.min_cycle = 1, options.max_cycle = 600;
   Outcome outcome = tune(existing, approaches, simulate, options);
   CHECK(outcome.verdict == Verdict::adopted && outcome.next_seed == INT64_MAX);
@@ -268,8 +268,8 @@ uint64_t demo_hash(Options options) {
 void test_demo_road_is_as_it_was() {
   const uint64_t at_fixed_cycle = 14098179788742799726u;
   CHECK(demo_hash(default_options()) == at_fixed_cycle);
-  CHECK(demo_hash({200, 150, 1, 120, 120, 0}) == at_fixed_cycle);
-  CHECK(demo_hash({200, 150, 1, 60, 180, 5}) == 9449089453620141258u);
+  CHECK(demo_hash({200, 150, 1, 120, 120, 0, 0}) == at_fixed_cycle);
+  CHECK(demo_hash({200, 150, 1, 60, 180, 5, 0}) == 9449089453620141258u);
 }
 
 }  // namespace
