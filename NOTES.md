@@ -25,7 +25,7 @@
 - Our existing plan may be over the cap. It's still measured as we gave it, and kept unless it's beaten. The search then starts from the nearest greens that meet the cap.
 - Our existing cycle needn't be allowed, and we still keep our plan unless it's beaten. If it's the only one allowed, the runs and outcome are those of a fixed cycle.
 - Every plan in the search, and the challenger, has an allowed cycle. The search stops short of a cycle that takes a side road over its limit.
-- A search of one round has no time to compare cycles, and of those that it may use, it takes the nearest to ours, or the shorter of two.
+- Of the cycles that it may use, the search starts at the nearest to ours, or the shorter of two. If our plan is over the cap, our cycle is first scaled by `max_red` over our longest red, and rounded down to one of those if it can be. A search of one round has no time to compare cycles, and stays there.
 - The order of the phases never changes. The first junction's offset is the reference for the rest, and is the remainder of our existing first offset divided by the plan's cycle.
 - A minimum green has to be at least a second, so no phase can be tuned away.
 - An existing plan that isn't legal is refused before any run.

@@ -895,3 +895,10 @@ test "a cap is refused only if no plan meets it, and is otherwise met" (seed: i3
     }
   }
 }
+
+test "if our plan is over the cap, the search starts at a cycle that keeps its greens' shares"
+    with Simulator = ByCycle { delays: share_of_cycle(_, 0.0) } {
+  existing = plan_of([(80, 15, 0), (40, 15, 0)])
+  outcome = tune(existing, [main_road], Options { ..cycles_from(60, 180), max_red: 60 })
+  expect outcome.challenger == plan_of([(60, 15, 0), (30, 15, 0)])
+}

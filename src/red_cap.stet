@@ -26,3 +26,20 @@ pub fn can_meet_cap(existing: Plan, cycle: Int, max_red: RedCap) -> Bool {
       <= cycle
   })
 }
+
+// Returns the plan's own cycle if it meets the cap. Otherwise it returns the longest of the sorted
+// `cycles` at which its reds would, if they were scaled with the cycle, or else the shortest.
+pub fn cycle_scaled_to_cap(plan: Plan, cycles: [Int], max_red: RedCap) -> Int {
+  proved require is_legal(plan) and cycles.size > 0
+
+  var longest_red = 0
+  for junction in plan.junctions {
+    for phase in junction.phases {
+      longest_red = max(longest_red, plan.cycle - phase.green - phase.clearance)
+    }
+  }
+
+  if max_red == 0 or longest_red <= max_red { return plan.cycle }
+  scaled = i128(plan.cycle) * max_red / longest_red
+  cycles.last_where(cycle => cycle <= scaled) else cycles[0]
+}

@@ -28,3 +28,9 @@ test "one phase's long minimum keeps another red, however short the cycle is" {
 test "a junction's only phase is never red" {
   expect can_meet_cap(Plan { cycle: 90, junctions: [junction(0, [85])] }, 600, 1)
 }
+
+// The plan has a cycle of 90, and its longest red is 75.
+test "a cycle is scaled down by its longest red, if that's over the cap" {
+  (max_red, cycle) = each((0, 90), (75, 90), (74, 80), (50, 60), (49, 50), (41, 50))
+  expect cycle_scaled_to_cap(two_junctions(), [50, 60, 80, 100], max_red) == cycle
+}

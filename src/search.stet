@@ -11,7 +11,7 @@ import ./cycle_search { CycleSearch }
 import ./gains { GainHistory }
 import ./plan { Plan, has_time_for, is_legal, is_safe_retiming }
 import ./proposal { Timing, balanced_greens, fits, repair, rescaled, timings_of }
-import ./red_cap { RedCap }
+import ./red_cap { RedCap, cycle_scaled_to_cap }
 import ./room { Room }
 import ./score { Scorer }
 import ./trial { RunProblem, Simulator, run_trial, were_replies_good }
@@ -58,8 +58,12 @@ pub fn search(
   room = Room.new(averaged_rounds, confirmation_seeds)
   var rng = random.new(first_seed), scorer = Scorer.new(approaches, existing.junctions.size, room)
 
+  // At too long a cycle, the cap evens out the greens. The search tends to stall there, since a
+  // main road that's short of green does even worse at a shorter cycle.
+  start = cycle_scaled_to_cap(existing, cycles, max_red)
+
   // The cycle holds still for the last quarter, so the challenger's timings are tuned for it.
-  var cycle_search = CycleSearch.new(cycles, existing.cycle, approaches, first_averaged)
+  var cycle_search = CycleSearch.new(cycles, start, approaches, first_averaged)
   var frame = existing.with_cycle(cycle_search.current())
   var center = rescaled(timings_of(existing), existing, frame, max_red)
   var average = center, gains = GainHistory.new(memory_rounds)
