@@ -39,6 +39,20 @@ Road random_road(int junction_count, int64_t seed) {
   return road;
 }
 
+int64_t longest_red(const Plan &plan) {
+  int64_t longest = 0;
+  for (const auto &junction : plan.junctions) {
+    for (const auto &phase : junction.phases) {
+      longest = std::max(longest, plan.cycle - phase.green - phase.clearance);
+    }
+  }
+  return longest;
+}
+
+void check_cap(const Plan &plan, Options options) {
+  CHECK(options.max_red == 0 || longest_red(plan) <= options.max_red);
+}
+
 void check_safe(const Plan &plan, const Plan &existing, Options options) {
   if (options.max_cycle == 0) {
     CHECK(plan.cycle == existing.cycle);
@@ -67,12 +81,15 @@ Outcome tune_watched(const Road &road, Options options) {
   std::map<int64_t, int> runs_by_seed;
   auto simulate = [&](const Plan &plan, int64_t seed) {
     check_safe(plan, road.plan, options);
+    bool is_searching = seed < options.first_seed + options.rounds;
+    if (is_searching || numbers_of(plan) != numbers_of(road.plan)) check_cap(plan, options);
     runs_by_seed[seed]++;
     return road.corridor.simulate(plan, seed);
   };
 
   Outcome outcome = tune(road.plan, road.corridor.approaches(), simulate, options);
   check_safe(outcome.plan, road.plan, options);
+  check_cap(outcome.challenger, options);
   CHECK(int64_t(runs_by_seed.size()) == options.rounds + options.confirmation_seeds);
   for (auto [seed, runs] : runs_by_seed) CHECK(runs == 2);
   return outcome;
@@ -222,6 +239,26 @@ void test_tuned_cycles() {
   CHECK(tuned < 0.8 * fixed && tuned <= 1.1 * best_of_five && adopted >= 16);
 }
 
+void test_capped_demo_road() {
+  Outcome outcome = tune_watched({demo::corridor, demo::existing}, {200, 150, 1, 0, 0, 0, 85});
+  CHECK(longest_red(demo::existing) == 85 && longest_red(outcome.plan) == 85);
+  CHECK(outcome.verdict == Verdict::adopted && outcome.overall.challenger < 20);
+}
+
+// The longest cycle that meets this cap is 90, where a junction of three phases has no choice of
+// greens. A search that stalls there leaves about 19 seconds of delay.
+void test_tight_cap() {
+  const int road_count = 10;
+  double delay = 0;
+  for (int64_t seed = 1; seed <= road_count; seed++) {
+    Outcome outcome = tune_watched(random_road(6, seed), {200, 30, 1000 * seed, 60, 180, 5, 60});
+    delay += outcome.overall.challenger / road_count;
+  }
+
+  std::printf("Reds of at most 60 s: %.2f s of delay\n", delay);
+  CHECK(delay < 16);
+}
+
 // Takes the traffic, delays and seeds to their limits, where a sum would overflow if it could.
 void test_extremes(int junction_count, int64_t confirmation_seeds, bool tunes_cycle) {
   Plan existing{120, std::vector<Junction>(junction_count, {0, {{55, 10, 5}, {55, 10, 5}}})};
@@ -278,9 +315,10 @@ int main() {
   // These are the slowest, so they run beside the rest.
   std::thread tight[] = {std::thread(test_tight_limits, 3, 50, 18.0),
                          std::thread(test_tight_limits, 10, 55, 16.0),
-                         std::thread(test_tight_limits, 20, 58, 14.0)};
+                         std::thread(test_tight_limits, 20, 58, 14.0), std::thread(test_tight_cap)};
 
   test_demo_road_is_as_it_was();
+  test_capped_demo_road();
   for (int64_t seed = 1; seed <= 10; seed++) test_road(random_road(5, seed), 200);
   for (int64_t seed = 1; seed <= 3; seed++) test_jammed_road(seed);
   test_road(random_road(40, 1), 600);
