@@ -5,8 +5,8 @@ must not panic
 
 import ./src/approach { Approach, ApproachProblem, are_usable, check_approaches }
 import ./src/cycles { CycleProblem, CycleRange, allowed_cycles, is_allowed, is_usable }
-import ./src/plan { Plan, PlanProblem, is_legal, is_safe_retiming }
-import ./src/red_cap { RedCap, can_meet_cap, longest_cap }
+import ./src/plan { Plan, PlanProblem, has_time_for, is_legal, is_safe_retiming }
+import ./src/red_cap { RedCap, can_meet_cap, longest_cap, meets_cap, suits_cap }
 import ./src/report {
   Report, describes, due_verdict, explains_flag, is_honest, is_honest_overall, judge, keeps_limits,
   max_trials, saving,
@@ -83,6 +83,13 @@ spec fn are_valid(options: Options) -> Bool {
     and options.first_seed + options.rounds + options.confirmation_seeds <= Int.max_value()
 }
 
+spec fn is_usable_cap(max_red: Int, range: CycleRange, existing: Plan) -> Bool {
+  if max_red == 0 { return true }
+  1 <= max_red <= 600 and any cycle: Int {
+    is_allowed(cycle, range, existing) and suits_cap(cycle, existing, max_red)
+  }
+}
+
 // Searches for a better plan than the existing one, and then compares the two on fresh seeds.
 export fn tune(existing: Plan, approaches: [Approach], options: Options) -> Outcome fails Problem {
   // Every plan that's tested or returned is safe.
@@ -103,6 +110,13 @@ export fn tune(existing: Plan, approaches: [Approach], options: Options) -> Outc
   }
 
   claim if succeeds { is_allowed(result.challenger.cycle, given, existing) }
+
+  // No red is over the cap, except in the existing plan when it's run to confirm against.
+  claim before Simulator.run(plan, seed) {
+    meets_cap(plan, options.max_red) or (plan == existing and seed >= boundary)
+  }
+
+  claim if succeeds { meets_cap(result.challenger, options.max_red) }
 
   // The trials are what the simulator reported for the two plans, on seeds that were still unused.
   claim if succeeds {
@@ -162,6 +176,7 @@ export fn tune(existing: Plan, approaches: [Approach], options: Options) -> Outc
     and are_usable(approaches)
     and are_valid(options)
     and is_usable(given, existing)
+    and is_usable_cap(options.max_red, given, existing)
   claim if is_good_input { succeeds or fails :run(_) } else { fails and Simulator.run never called }
 
   // The first bad reply ends the tuning, and without one there's always an outcome.
@@ -173,9 +188,7 @@ export fn tune(existing: Plan, approaches: [Approach], options: Options) -> Outc
   check_approaches(approaches) catch problem { fail :approaches(problem) }
   options.check()
   max_red = RedCap.of(options.max_red) else fail :bad_max_red
-  allowed = allowed_cycles(options.cycle_range(), existing) catch problem { fail :cycles(problem) }
-  cycles = allowed.filter(cycle => can_meet_cap(existing, cycle, max_red))
-  if cycles.is_empty() { fail :max_red_too_short }
+  cycles = cycles_to_search(options.cycle_range(), existing, max_red)
 
   fresh_seed = options.first_seed + options.rounds
   count = options.confirmation_seeds
@@ -209,6 +222,33 @@ fn Options.check(self) fails Problem {
 
 fn Options.cycle_range(self) -> CycleRange {
   CycleRange { min_cycle: @min_cycle, max_cycle: @max_cycle, step: @cycle_step }
+}
+
+// Returns the allowed cycles at which the cap can be met.
+fn cycles_to_search(range: CycleRange, existing: Plan, max_red: RedCap) -> List<Int> fails Problem {
+  proved require is_legal(existing)
+  claim succeeds == (is_usable(range, existing) and is_usable_cap(max_red, range, existing))
+  claim if succeeds {
+    result.size > 0 and every cycle in result {
+      is_allowed(cycle, range, existing)
+        and cycle >= 1
+        and has_time_for(cycle, existing)
+        and suits_cap(cycle, existing, max_red)
+    }
+  }
+
+  allowed = allowed_cycles(range, existing) catch problem { fail :cycles(problem) }
+  var cycles = List<Int>()
+  for at, cycle in allowed {
+    invariant if cycles.is_empty() {
+      every earlier in allowed[..at] { not suits_cap(earlier, existing, max_red) }
+    }
+
+    if can_meet_cap(existing, cycle, max_red) { cycles.push(cycle) }
+  }
+
+  if cycles.is_empty() { fail :max_red_too_short }
+  cycles
 }
 
 fn confirm(

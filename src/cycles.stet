@@ -66,7 +66,7 @@ pub fn allowed_cycles(range: CycleRange, existing: Plan) -> List<Int> fails Cycl
   }
 
   claim if succeeds {
-    every cycle in 1..=600 {
+    every cycle: Int {
       if is_allowed(cycle, range, existing) { result.has(cycle) }
     }
   }

@@ -5,7 +5,9 @@ must not panic
 import ./plan {
   Junction, Phase, Plan, is_legal, is_legal_junction, is_safe_junction, is_safe_retiming,
 }
-import ./red_cap { RedCap, least_green }
+import ./red_cap {
+  RedCap, are_reds_capped, least_green, least_time, meets_cap, phases_fit, spare_time, suits_cap,
+}
 
 // A junction's times in seconds, which needn't be whole or legal. The offset isn't wrapped into the
 // cycle until it's repaired, so that offsets on either side of the cycle's end can be averaged.
@@ -29,7 +31,7 @@ pub fn timings_of(plan: Plan) -> List<Timing> {
 // Carries a proposal from one plan's cycle to another's. Each green, and each offset's lag behind
 // the first, keeps its share of the cycle, and the greens are then balanced to fill it.
 pub fn rescaled(proposal: [Timing], from: Plan, to: Plan, max_red: RedCap) -> List<Timing> {
-  proved require is_legal(from) and fits(proposal, from) and fits(proposal, to)
+  proved require is_legal(from) and is_legal(to) and fits(proposal, from) and fits(proposal, to)
   claim fits(result, to)
 
   // With a cap, the greens are balanced even at the same cycle, since they may be over it.
@@ -50,7 +52,9 @@ pub fn rescaled(proposal: [Timing], from: Plan, to: Plan, max_red: RedCap) -> Li
 // over the cap.
 pub fn repair(proposal: [Timing], existing: Plan, max_red: RedCap) -> Plan {
   proved require is_legal(existing) and fits(proposal, existing)
+  proved require suits_cap(existing.cycle, existing, max_red)
   claim result.cycle == existing.cycle and is_safe_retiming(result, existing)
+  claim meets_cap(result, max_red)
 
   var junctions = List.filled_by(proposal.size, at => {
     repair_junction(proposal[at], existing.junctions[at], existing.cycle, max_red)
@@ -63,7 +67,9 @@ pub fn repair(proposal: [Timing], existing: Plan, max_red: RedCap) -> Plan {
 
 fn repair_junction(timing: Timing, existing: Junction, cycle: Int, max_red: RedCap) -> Junction {
   proved require is_legal_junction(existing, cycle) and timing.greens.size == existing.phases.size
+  proved require phases_fit(existing.phases, cycle, max_red)
   claim is_safe_junction(result, existing, cycle)
+  claim are_reds_capped(result.phases, cycle, max_red)
 
   // An offset is circular, so one that rounds to the cycle's end is zero.
   offset = timing.offset.round().floor_mod(F64(cycle)).to_int_clamped(0, cycle - 1)
@@ -75,6 +81,7 @@ fn repair_junction(timing: Timing, existing: Junction, cycle: Int, max_red: RedC
 // move by the same amount, apart from those that stop at their least.
 pub fn balanced_greens(greens: [F64], phases: [Phase], cycle: Int, max_red: RedCap) -> List<F64> {
   proved require greens.size == phases.size
+  proved require every phase in phases { 0 <= phase.clearance <= cycle }
   claim result.size == phases.size
 
   var spare = 0.0
@@ -102,23 +109,25 @@ pub fn balanced_greens(greens: [F64], phases: [Phase], cycle: Int, max_red: RedC
 fn whole_phases(greens: [F64], existing: [Phase], cycle: Int, max_red: RedCap) -> List<Phase> {
   proved require greens.size == existing.size and existing.size > 0
   proved require existing.sum(phase => phase.green + phase.clearance) == cycle
+  proved require phases_fit(existing, cycle, max_red)
   proved require every phase in existing {
     1 <= phase.min_green <= phase.green and phase.clearance >= 0
   }
 
   claim result.size == existing.size
   claim result.sum(phase => phase.green + phase.clearance) == cycle
+  claim are_reds_capped(result, cycle, max_red)
   claim every at, phase in result {
     phase.green >= phase.min_green
       and phase.min_green == existing[at].min_green
       and phase.clearance == existing[at].clearance
   }
 
-  spare = Int(existing.sum(phase => i128(phase.green) - least_green(phase, cycle, max_red)))
+  spare = Int(spare_time(existing, cycle, max_red))
   var phases = List<Phase>(), wanted = 0.0, given = 0
   for at, phase in existing {
     invariant phases.sum(each => each.green + each.clearance)
-      == existing[..at].sum(each => least_green(each, cycle, max_red) + each.clearance) + given
+      == existing[..at].sum(each => least_time(each, cycle, max_red)) + given
     invariant 0 <= given <= spare and if at == existing.size { given == spare }
 
     least = least_green(phase, cycle, max_red)

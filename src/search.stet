@@ -11,7 +11,7 @@ import ./cycle_search { CycleSearch }
 import ./gains { GainHistory }
 import ./plan { Plan, has_time_for, is_legal, is_safe_retiming }
 import ./proposal { Timing, balanced_greens, fits, repair, rescaled, timings_of }
-import ./red_cap { RedCap, cycle_scaled_to_cap }
+import ./red_cap { RedCap, cycle_scaled_to_cap, meets_cap, retiming_suits_cap, suits_cap }
 import ./room { Room }
 import ./score { Scorer }
 import ./trial { RunProblem, Simulator, run_trial, were_replies_good }
@@ -38,11 +38,13 @@ pub fn search(
   proved require is_legal(existing) and are_usable(approaches)
   proved require cycles.size > 0
   proved require every cycle in cycles { cycle >= 1 and has_time_for(cycle, existing) }
+  proved require every cycle in cycles { suits_cap(cycle, existing, max_red) }
   proved require rounds >= 1 and first_seed + rounds <= Int.max_value()
   claim before Simulator.run(plan, _) {
     is_safe_retiming(plan, existing) and cycles.has(plan.cycle)
   }
 
+  claim before Simulator.run(plan, _) { meets_cap(plan, max_red) }
   claim before Simulator.run(_, seed) { seed == first_seed + Simulator.run.calls.size / 2 }
   claim before Simulator.run(_, _) { were_replies_good(approaches.size) }
   claim every Simulator.run(_, used) returned _ { first_seed <= used < first_seed + rounds }
@@ -50,6 +52,7 @@ pub fn search(
     is_safe_retiming(result, existing) and cycles.has(result.cycle)
   }
 
+  claim if succeeds { meets_cap(result, max_red) }
   claim if succeeds { Simulator.run.calls.size == 2 * rounds }
   claim succeeds == were_replies_good(approaches.size)
 
@@ -85,6 +88,7 @@ pub fn search(
       nudge = random_nudge(edit rng, frame, 1.0 - 0.5 * progress)
       behind = moved(center, nudge, -1.0, frame, max_red)
       ahead = moved(center, nudge, 1.0, frame, max_red)
+      proof retiming_suits_cap(frame, existing, max_red)
       baseline = repair(behind, frame, max_red)
       candidate = repair(ahead, frame, max_red)
       trial = run_trial(baseline, candidate, seed, approaches.size)
@@ -112,6 +116,7 @@ pub fn search(
     }
   }
 
+  proof retiming_suits_cap(frame, existing, max_red)
   repair(average, frame, max_red)
 }
 
@@ -119,9 +124,12 @@ pub fn search(
 fn plan_at(cycle: Int, center: [Timing], frame: Plan, existing: Plan, max_red: RedCap) -> Plan {
   proved require is_legal(existing) and is_safe_retiming(frame, existing) and fits(center, frame)
   proved require cycle >= 1 and has_time_for(cycle, existing)
+  proved require suits_cap(cycle, existing, max_red)
   claim result.cycle == cycle and is_safe_retiming(result, existing)
+  claim meets_cap(result, max_red)
 
   other = existing.with_cycle(cycle)
+  proof retiming_suits_cap(other, existing, max_red)
   repair(rescaled(center, frame, other, max_red), other, max_red)
 }
 
@@ -165,7 +173,7 @@ fn moved(
   existing: Plan,
   max_red: RedCap,
 ) -> List<Timing> {
-  proved require fits(start, existing) and fits(direction, existing)
+  proved require is_legal(existing) and fits(start, existing) and fits(direction, existing)
   claim fits(result, existing)
 
   List.filled_by(start.size, at => {
