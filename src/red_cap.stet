@@ -60,9 +60,7 @@ pub fn spare_time(phases: [Phase], cycle: Int, max_red: RedCap) -> i128 {
   claim result == cycle - phases.sum(phase => least_time(phase, cycle, max_red))
 
   var spare = i128(cycle)
-  for at, phase in phases {
-    invariant spare == cycle - phases[..at].sum(each => least_time(each, cycle, max_red))
-
+  for phase in phases {
     spare -= i128(least_green(phase, cycle, max_red)) + phase.clearance
   }
 

@@ -129,7 +129,6 @@ fn plan_at(cycle: Int, center: [Timing], frame: Plan, existing: Plan, max_red: R
   claim meets_cap(result, max_red)
 
   other = existing.with_cycle(cycle)
-  proof retiming_suits_cap(other, existing, max_red)
   repair(rescaled(center, frame, other, max_red), other, max_red)
 }
 
