@@ -22,7 +22,7 @@
 - With `min_cycle`, `max_cycle` and `cycle_step` all 0, only our existing cycle is allowed. Otherwise a cycle is allowed if it's in that range, is a multiple of the step (0 means 1), and fits every junction's minimums and clearances.
 - Unless all three are 0, `min_cycle` and `max_cycle` are from 1 to 600 and in order, `cycle_step` is from 0 to 600, and some cycle has to be allowed. A refusal for the last gives the shortest cycle that the minimums and clearances fit into.
 - `max_red` is from 0 to 600, and 0 means no cap. With a cap, the search only uses the allowed cycles at which some legal plan meets it, and a fixed cycle is never changed to meet it. A range that would be refused without the cap gets the same refusal with it.
-- Our existing plan may be over the cap. It's still measured as we gave it, and kept unless it's beaten. The search then starts from the nearest greens that meet the cap.
+- Our existing plan may be over the cap. It's still measured as we gave it, and kept unless it's beaten. The search then starts from greens that meet the cap.
 - Our existing cycle needn't be allowed, and we still keep our plan unless it's beaten. If it's the only one allowed, the runs and outcome are those of a fixed cycle.
 - Every plan in the search, and the challenger, has an allowed cycle. The search stops short of a cycle that takes a side road over its limit.
 - Of the cycles that it may use, the search starts at the nearest to ours, or the shorter of two. If our plan is over the cap, our cycle is first scaled by `max_red` over our longest red, and rounded down to one of those if it can be. A search of one round has no time to compare cycles, and stays there.

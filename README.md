@@ -59,7 +59,7 @@ int main() {
 
 - List the junctions in their order along the road. `min_green` is the pedestrian minimum.
 - The seed should decide the traffic whatever the plan is, or less of the noise cancels out.
-- Tuning takes `2 × (rounds + confirmation_seeds)` runs, one at a time, which is 700 by default. A fourth argument sets those, `first_seed` and the range of cycles. Give a long road more rounds: the tests use 200 for 5 junctions, and 600 for 40. More rounds also help if side roads are already close to their limits.
+- Tuning takes `2 × (rounds + confirmation_seeds)` runs, one at a time, which is 700 by default. A fourth argument sets those, `first_seed`, the range of cycles and the cap on reds. Give a long road more rounds: the tests use 200 for 5 junctions, and 600 for 40. More rounds also help if side roads are already close to their limits.
 - To tune again, set `first_seed` to the last outcome's `next_seed`. With ordinary noise, each attempt has about one chance in forty of mistaking it for a gain, so don't just retry until a plan is adopted.
 - The margins can't allow for a jam that no confirmation seed met. The default of 150 seeds meets a gridlock that comes on one seed in 50 about 95 times in 100. With fewer, you risk adopting such a plan: it gets through 100 seeds 13 times in 100, and 30 seeds more than half the time. To catch a jam of one seed in N with 95% confidence, set `confirmation_seeds` to at least 3 × N.
 - Jams that recur are taken to be the plan's fault, so a simulator that jams by chance slows the search. With such jams in 2% of runs, it found about half of the usual gain.
@@ -84,12 +84,28 @@ A cycle is allowed if it's in that range, is a multiple of the step, and is long
 
 - **A longer cycle makes pedestrians wait longer, which the delays don't show.** Set `max_cycle` with them in mind.
 - **A run must simulate the same span of traffic whatever the cycle is,** such as half an hour, and not a number of cycles. Otherwise the plans meet different traffic, and a short cycle can win just because its queues had less time to grow.
-- **The search may miss the best cycle.** It starts at the allowed cycle that's nearest to yours and follows the delay downhill, so it can stop at a cycle that only suits the offsets it has found. It gains least if your cycle is already about right.
+- **The search may miss the best cycle.** It starts at the allowed cycle that's nearest to yours, unless your plan is over `max_red`, and follows the delay downhill, so it can stop at a cycle that only suits the offsets it has found. It gains least if your cycle is already about right.
 - **Give it at least 200 rounds,** and 600 for 40 junctions. It takes no more runs than a fixed cycle: in the first three quarters of the search, one round in four compares a shorter cycle with a longer one, and the cycle then holds still. On 100 six-junction model roads, with cycles from 60 to 180 in steps of 5, the plans to use had 13.7 s of delay after 50 rounds, 9.4 s after 100, 8.9 s after 200 and 8.8 s after 400.
 - **Give the range that you'd really use, and the finest step.** A wider range makes longer strides. After 200 rounds, those roads had 9.7 s with a range of 1 to 600, and 10.2 s with a step of 30.
 - The search stops short of a cycle that takes a side road over its limit, by a few percent more if it started far away. If a side road was over its limit in more than a third of the latest runs at the cycle that it reached, it falls back to the nearest one it has lately tried where none was.
 
 On the tests' 20 model roads, which run 120 to 180 seconds, the plans to use have 8.72 s of delay. That compares with 15.70 s at a fixed cycle, and 8.66 s for the best of five tunings from plans that were rescaled by hand.
+
+## Cap the reds
+
+Average delays don't show a red that lasts too long, and tuning can lengthen one. `max_red` caps it, in whole seconds up to 600. The default of 0 means no cap.
+
+```cpp
+auto options = greenwave::default_options();
+options.max_red = 85;
+auto outcome = greenwave::tune(existing, approaches, simulate, options);
+```
+
+A phase's red is its plan's cycle, less its own green and its own clearance time. The cap applies to every phase in the search's plans and in the challenger, whether the cycle is fixed or tuned, and a red may equal it. On the demo's road at its cycle of 120 s, tuning gives a longest red of 101 s and 10.6 s of delay. With a cap of 85, it gives 85 s and 14.2 s.
+
+- **A plan that you keep may still be over the cap.** Your own plan is measured exactly as you gave it, and is kept unless it's beaten on delay. So check the verdict. `outcome.challenger` always meets the cap, and the report shows what it would cost.
+- **A cap that no plan can meet is refused before any run.** Each phase needs its minimum plus its clearance, or the cycle less `max_red` if that's more, and a junction's needs have to fit in the cycle. So two phases need a cap of at least half the cycle, and three need two thirds. With a range, the search leaves out the cycles that can't meet the cap, and you're only refused if none can.
+- **With a tight cap, the search is likelier to miss the best cycle.** It can stall near the longest one that meets the cap, where the greens have little room to move. So if your plan is over the cap, it starts at a cycle that's shorter in proportion. With a cap of 60, the demo's road averages 15.4 s of delay over its range of cycles, but 11.9 s if only 80 is allowed. Narrow the range if you can.
 
 ## Room under a limit
 
@@ -111,13 +127,14 @@ For any input, and whatever the simulator reports:
 
 - **Plans.** Every plan that's tested or returned has your pedestrian minimums and clearance times, and your first junction's offset, wrapped into that plan's cycle. No green is under its minimum, each junction's phases add up exactly to that cycle, and each offset is within it.
 - **Cycles.** Every plan in the search, and the challenger, has an allowed cycle, which is yours if the three cycle options are 0. The only other plan that's tested or returned is your own, untouched.
+- **Reds.** With a cap, no plan in the search, and no challenger, has a red that's longer than `max_red`. A cap from 1 to 600 is refused only if no legal plan with an allowed cycle, and your minimums and clearances, meets it.
 - **Seeds.** They're consecutive from `first_seed`, and each is used for one trial of two plans. No run is skipped or retried.
 - **Trials.** The confirmation trials hold the simulator's delays for your plan and the challenger, to the nearest millisecond, on seeds that the search never used.
 - **The report.** Each delay and gain, overall and for each approach, is the average over those trials, and each `margin` is Student's formula applied to the gain on each seed. `challenger_margin` is that formula applied to the approach's delay under the challenger.
 - **Flags.** `is_over_limit` is set exactly when a side road's `delay.challenger + challenger_margin`, as the report gives them, is over its limit. It's never set for a main road.
 - **Nothing is hidden.** An approach's gain is negative exactly when it lost, and positive exactly when it gained, even by a millisecond. So is the overall gain, while its sums fit in 62 bits, which is far more than a real road needs. A side road whose average in the trials is over its limit is always flagged.
 - **The verdict.** A challenger is adopted exactly when it differs from your plan, no side road is flagged, and it had less delay weighted by traffic, by more than the margin. You then get the challenger, and otherwise your own plan.
-- **Refusals.** Bad input, including a range that allows no cycle, is refused before any run. With good input you get an outcome, unless a run fails, or reports the wrong number of delays or one that isn't from 0 to 1,000,000 seconds. Then nothing more is run, and there's no outcome.
+- **Refusals.** Bad input, including a range that allows no cycle or a cap that can't be met, is refused before any run. With good input you get an outcome, unless a run fails, or reports the wrong number of delays or one that isn't from 0 to 1,000,000 seconds. Then nothing more is run, and there's no outcome.
 - The library doesn't panic, and it finishes if each run does.
 
 What's proved of delays is about the confirmation trials, in whole milliseconds, and not about other seeds. The proofs stop at the C interface, and assume that memory doesn't run out. Sums of delays are exact, but dividing them and working out a margin use floating point. The proofs say which formula is used, and not how small its rounding error is.
@@ -127,6 +144,7 @@ What's proved of delays is about the confirmation trials, in whole milliseconds,
 - That the search finds good plans. One that always returned your plan would keep every proof. It's a local search, so it may miss the best plan or cycle.
 - That the search stops short of a cycle that takes a side road over its limit. It's proved that a flagged challenger isn't adopted.
 - That a range which allows only your cycle gives the runs and outcome of a fixed cycle, and that those are what they were before cycles could be tuned.
+- That the search goes right up to `max_red` where that helps, and that with no cap, the runs and outcome are what they were before there was one.
 - How the search uses its trials: that it scores the two plans of one seed against each other, keeps about the room that each side road needs, gets past a freak run, usually stops short of plans that keep jamming, averages its last quarter, and repeats for the same seed.
 - That a repaired plan is close to its proposal, that offsets wrap the right way, and that greens and lags are scaled with the cycle.
 - That a margin gives 95% confidence, if the noise is roughly bell-shaped. The claims share the code's values of Student's t, which are only proved to be from 1.96 to 12.706. Tests check those by integration, and the margins on simulated noise.
