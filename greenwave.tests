@@ -824,6 +824,7 @@ test "the cap holds while the cycle is tuned"
   outcome = tune(one_junction(90), [main_road], Options { ..cycles_from(60, 100, 5), max_red: 60 })
 
   expect plans_run().flat_map(greens_of).all(green => green <= 55)
+  expect outcome.report.overall.existing == 46.0
   expect outcome.report.verdict == :adopted and outcome.plan.cycle == 100
   expect 53 <= greens_of(outcome.plan)[0] <= 55
 }

@@ -92,7 +92,7 @@ pub fn balanced_greens(greens: [F64], phases: [Phase], cycle: Int, max_red: RedC
   // The cut is the least that lets every set of phases fit in the spare time, and the sets that
   // decide it are those that ask for the most.
   extras =
-    List.filled_by(phases.size, at => { greens[at] - F64(least_green(phases[at], cycle, max_red)) })
+    List.filled_by(phases.size, at => greens[at] - F64(least_green(phases[at], cycle, max_red)))
 
   var cut = -F64.infinity(), asked = 0.0
   for rank, extra in extras.sorted_by(each => -each) {
