@@ -127,12 +127,12 @@ For any input, and whatever the simulator reports:
 
 - **Plans.** Every plan that's tested or returned has your pedestrian minimums and clearance times, and your first junction's offset, wrapped into that plan's cycle. No green is under its minimum, each junction's phases add up exactly to that cycle, and each offset is within it.
 - **Cycles.** Every plan in the search, and the challenger, has an allowed cycle, which is yours if the three cycle options are 0. The only other plan that's tested or returned is your own, untouched.
-- **Reds.** With a cap, no plan in the search, and no challenger, has a red that's longer than `max_red`. A cap from 1 to 600 is refused only if no legal plan with an allowed cycle, and your minimums and clearances, meets it.
-- **Seeds.** They're consecutive from `first_seed`, and each is used for one trial of two plans. No run is skipped or retried.
+- **Reds.** With a cap, no plan in the search, and no challenger, has a red that's longer than `max_red`. Your own plan may have one, and may still be the plan that you get back. A cap from 1 to 600 is refused only if it can't be met at any allowed cycle, given your minimums and clearances.
+- **Seeds.** They're consecutive from `first_seed`, and each is run exactly twice, which makes one trial. No run is skipped or retried.
 - **Trials.** The confirmation trials hold the simulator's delays for your plan and the challenger, to the nearest millisecond, on seeds that the search never used.
-- **The report.** Each delay and gain, overall and for each approach, is the average over those trials, and each `margin` is Student's formula applied to the gain on each seed. `challenger_margin` is that formula applied to the approach's delay under the challenger.
+- **The report.** Each delay and gain is the average over those trials, and the overall ones weight each approach by its traffic. Each `margin` is Student's formula applied to the gain on each seed. `challenger_margin` is that formula applied to the approach's delay under the challenger.
 - **Flags.** `is_over_limit` is set exactly when a side road's `delay.challenger + challenger_margin`, as the report gives them, is over its limit. It's never set for a main road.
-- **Nothing is hidden.** An approach's gain is negative exactly when it lost, and positive exactly when it gained, even by a millisecond. So is the overall gain, while its sums fit in 62 bits, which is far more than a real road needs. A side road whose average in the trials is over its limit is always flagged.
+- **Gains and losses.** An approach's gain is negative exactly when it lost, and positive exactly when it gained, even by a millisecond. So is the overall gain, while its sums fit in 62 bits, which is far more than a real road needs. A side road whose average in the trials is over its limit is always flagged.
 - **The verdict.** A challenger is adopted exactly when it differs from your plan, no side road is flagged, and it had less delay weighted by traffic, by more than the margin. You then get the challenger, and otherwise your own plan.
 - **Refusals.** Bad input, including a range that allows no cycle or a cap that can't be met, is refused before any run. With good input you get an outcome, unless a run fails, or reports the wrong number of delays or one that isn't from 0 to 1,000,000 seconds. Then nothing more is run, and there's no outcome.
 - The library doesn't panic, and it finishes if each run does.
@@ -141,7 +141,7 @@ What's proved of delays is about the confirmation trials, in whole milliseconds,
 
 ## What's only tested
 
-- That the search finds good plans. One that always returned your plan would keep every proof. It's a local search, so it may miss the best plan or cycle.
+- That the search finds good plans. One that always returned your plan would keep every proof. It's a local search, so it may miss the best plan or cycle, and by a long way. `adopted` only says that the challenger beat your plan with no side road flagged.
 - That the search stops short of a cycle that takes a side road over its limit. It's proved that a flagged challenger isn't adopted.
 - That a range which allows only your cycle gives the runs and outcome of a fixed cycle, and that those are what they were before cycles could be tuned.
 - That the search goes right up to `max_red` where that helps, and that with no cap, the runs and outcome are what they were before there was one.
