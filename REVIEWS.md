@@ -55,3 +55,53 @@ README.md or NOTES.md names each of these, so they aren't counted as bugs.
 - **Noise can be adopted.** It was in 46 tunings of 2,000, which is README.md's one in forty.
 - **Chance jams halve the gain.** With delays of 1,000 s in 2% of the search's runs, the demo's road at 120 s with a cap of 85 went from 34.6 s to 23.0 s, and not to 13.9 s.
 - **A cap that no plan can meet is refused,** which is NOTES.md's open question. The message doesn't say what cap would do. On the demo's road at 120 s, 79 is refused and 80 works.
+
+## 2027-01-08, second review, at 7586f52
+
+The code hasn't changed since the review above, so I looked elsewhere. Two more bugs: an abort, and a gain that's lost to a quiet side road.
+
+Tried through C++ callers of the release build:
+- The calling program: 500 threads at once, a 16 KB stack, forking in each run, static and thread-local destructors, floating-point traps, a plugin that's unloaded and reloaded, canceled threads, and memory over 30,000 tunings. README.md's example as C++17, 20 and 23.
+- 500 random roads in the traffic model, with 1 to 5 junctions, 2 to 4 phases, and greens already shared out by traffic. Each had a fixed and a tuned cycle, with 200 rounds and 2,000.
+- 10,838 ranges with a known best cycle and no noise, some with a side road's limit in the way. None was `over_limit`. Six were over 7% worse than the best, all with a step of 15 or 30 and a best cycle just a second under the limit.
+- Known best offsets, and the demo's road with light and heavy traffic, an empty side road, greens that can't move, and delays rounded to 1 or 5 seconds.
+
+Phases, options and "20 seeds" are as above.
+
+### Bug 3: canceling a thread aborts the whole program, if `tune` was called in a `catch` block
+
+**Input.** A worker thread tries again with a looser cap when its first is refused. The plan has a cycle of 90 and two phases of {40, 15, 5}, and `slow` calls `sleep(1)` before it returns one delay.
+
+```cpp
+auto options = default_options();
+options.max_red = 44;
+try {
+  tune(plan, {main_road(1500)}, slow, options);
+} catch (Error &) {
+  options.max_red = 50;
+  tune(plan, {main_road(1500)}, slow, options);
+}
+```
+
+During the first run, the main thread calls `pthread_cancel` on the worker, and joins it.
+
+**Right answer.** The worker ends, and the program goes on. NOTES.md says that a thread can be canceled or exit during a run. That's what happens if the second `tune` comes after the `catch` block, or if the block just sleeps.
+
+**What it did.** The program died of SIGABRT, which would lose any other thread's tuning too. It printed `terminate called after throwing an instance of 'greenwave::Error'`, and the refusal that had already been caught. A simulator that calls `pthread_exit` aborts it too. This was with GCC 12.2.
+
+### Bug 4: a quiet side road is held so far under its limit that the challenger is worse than our plan
+
+**Input.** One junction at offset 0, with a fixed cycle of 160 and phases of {126, 7, 4} and {26, 7, 4}. The simulator and approaches are those of `traffic::Corridor{1700, 600, {{"A", 0, {{"s", 10, 80}}}}}`. Over 2,000 seeds, the side road waits 57.4 s today, with a standard deviation of 22.6 s. Its limit is 80.
+
+**Right answer.** A first green of about 135 is `adopted`, which takes the overall delay from 5.0 s to 2.9 s. README.md's formula gives a room of 14 s, so the search should aim the side road at 66 s. At that green it waits 65.1 s, and passes its limit, with the margin, on all of 20 seeds.
+
+**What it did.** It went the other way, to greens of 115 and 37. That has 8.5 s of delay, with the side road at 44.8 s plus a margin of 3.6, and the verdict is `no_clear_gain`. The challenger was worse than our plan on 15 of 20 seeds.
+
+README.md only warns of that where the limit is closer to today's delay than the room, and here it's 9 s further. With 5,000 rounds, all 20 are adopted, but at about 4.0 s. On a similar junction, the search overshot with 10 vehicles an hour on the side road, less with 20, and hardly at all with 40 or 100.
+
+### More known gaps, for the owner to decide
+
+README.md says that the search is local and may miss the best plan or cycle, so these aren't counted as bugs.
+
+- **Allowing more cycles can give a worse plan than keeping ours.** With the demo's range, the plan to use had over 20% more delay than with a fixed cycle on 29 of the 500 roads. The worst adopted 29.6 s against 16.1 s. With 2,000 rounds it was 8 roads. The range was better by as much on 231.
+- **Offsets that are exactly the worst can stay there.** Take two junctions at offset 0, each with the 90-second plan above, and one main road whose delay is 5 plus the second offset's distance from 45. The verdict is `same_plan`, at 50 s where 5 s is possible, on all of 20 seeds and with 5,000 rounds. A best offset of 44 or 46 is found. It takes an exact tie, and didn't happen on the traffic model.
