@@ -4,6 +4,7 @@
 #include <unistd.h>
 
 #include <future>
+#include <memory>
 #include <thread>
 
 #include "check.hpp"
@@ -77,21 +78,90 @@ void test_worker_ends_after_refusal(bool is_canceled) {
 
 void test_simulator_throws_after_refusal() {
   int runs = 0;
-  auto crash = std::make_exception_ptr(std::domain_error("the simulator crashed"));
+  auto thrown = std::make_exception_ptr(std::domain_error("the simulator crashed"));
   try {
     tune_after_refusal([&](const Plan &, int64_t) {
-      if (++runs == 3) std::rethrow_exception(crash);
+      if (++runs == 3) std::rethrow_exception(thrown);
       return std::vector<double>{1};
     });
     CHECK(false);
   } catch (const std::domain_error &) {
-    CHECK(std::current_exception() == crash && runs == 3);
+    CHECK(std::current_exception() == thrown && runs == 3);
+  }
+}
+
+using Action = std::function<void()>;
+
+// Each of these is a place in a program, and does `inside` there.
+using Place = void (*)(const Action &inside);
+
+// Every error that's being handled holds a copy of this.
+const auto error_token = std::make_shared<int>();
+
+// However `inside` ends, the handler's own error has to be the current one again.
+void in_handler(const Action &inside) {
+  try {
+    throw error_token;
+  } catch (const std::shared_ptr<int> &) {
+    struct Watch {
+      std::exception_ptr error = std::current_exception();
+      ~Watch() { CHECK(std::current_exception() == error); }
+    } watch;
+    inside();
+  }
+}
+
+template <int run>
+void in_run(const Action &inside) {
+  int runs = 0;
+  tune(existing, {main_road(900)}, [&](const Plan &, int64_t) {
+    CHECK(++runs <= run);
+    if (runs == run) inside();
+    return std::vector<double>{1};
+  });
+}
+
+// A simulator is here whenever it reads or writes a stream.
+void in_run_that_catches_all(const Action &inside) {
+  in_run<2>([&] {
+    try {
+      inside();
+    } catch (...) {
+      throw;
+    }
+  });
+}
+
+struct Crash {};
+void crash() { throw Crash{}; }
+
+// Ends the work in every way, in the place that `reach` goes to and in every nesting of `depth`
+// more.
+void test_ends_anywhere(int depth, const std::function<void(const Action &)> &reach) {
+  for (auto end : {cancel_this_thread, exit_this_thread, crash}) {
+    bool was_cleaned_up = false, has_crashed = false;
+    std::thread([&] {
+      Cleanup cleanup{was_cleaned_up};
+      try {
+        reach(end);
+        CHECK(false);
+      } catch (const Crash &) {
+        has_crashed = true;
+      }
+    }).join();
+    CHECK(was_cleaned_up && has_crashed == (end == crash) && error_token.use_count() == 1);
+  }
+
+  if (depth == 0) return;
+  for (Place place : {in_handler, in_run<1>, in_run<700>, in_run_that_catches_all}) {
+    test_ends_anywhere(depth - 1, [&](const Action &inside) { reach([&] { place(inside); }); });
   }
 }
 
 }  // namespace
 
 int main() {
+  test_ends_anywhere(4, [](const Action &inside) { inside(); });
   std::thread(test_simulator_throws_after_refusal).join();
   for (bool is_canceled : {true, false}) test_worker_ends_after_refusal(is_canceled);
 
