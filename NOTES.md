@@ -17,6 +17,7 @@
 11. A new cycle is adopted only if it beats the plan that we really run, with its own cycle, on unused seeds and with no side road flagged.
 12. With a cap, no plan in the search, and no challenger, has a red that's longer than `max_red`. A phase's red is its plan's cycle, less its own green and its own clearance time.
 13. With no cap, every run and outcome is what it was before `max_red` was added.
+14. Ending a thread during a run ends only that thread, even if it's handling an error.
 
 ## Other rules
 - With `min_cycle`, `max_cycle` and `cycle_step` all 0, only our existing cycle is allowed. Otherwise a cycle is allowed if it's in that range, is a multiple of the step (0 means 1), and fits every junction's minimums and clearances.
@@ -40,6 +41,7 @@
 - A run that fails, or that reports the wrong number of delays or one that isn't from 0 to 1,000,000 seconds, ends the tuning with no outcome. The range applies before a delay is rounded to milliseconds. A run is never skipped or retried, since that would favor plans that jam.
 - Limits apply to the rounded delays, so a side road can pass its limit by under half a millisecond.
 - The simulator runs in its caller's floating-point mode, which has no effect on the library's own arithmetic.
-- A thread can be canceled or exit during a run, but that tuning's memory is then never freed.
+- If a thread is canceled or exits during a run, that tuning's memory is never freed.
+- During a run, an error that the caller is handling is set aside, so the simulator doesn't see it as the current exception.
 - An approach has 0 to 1,000,000 vehicles an hour, and at least one has some. A delay limit is 1 to 1,000,000 whole seconds, and holds even on a road with no traffic.
 - There's at least one round, and from 2 to 1,000,000 confirmation seeds. The default is 150, so that a plan that gridlocks on one day in 50 isn't usually adopted.

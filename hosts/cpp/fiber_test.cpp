@@ -41,8 +41,20 @@ class Fiber {
       return std::vector<double>{miss * miss};
     };
 
-    Outcome outcome = tune({90, {{0, {{40, 12, 4}, {40, 15, 6}}}}}, {main_road(900)}, simulate);
-    CHECK(outcome.plan.junctions[0].phases[0].green == best_green);
+    auto check_tuning = [&] {
+      Outcome outcome = tune({90, {{0, {{40, 12, 4}, {40, 15, 6}}}}}, {main_road(900)}, simulate);
+      CHECK(outcome.plan.junctions[0].phases[0].green == best_green);
+    };
+    check_tuning();
+
+    // An error that a fiber is handling stays its own, whichever thread it ends up on.
+    try {
+      throw best_green;
+    } catch (int64_t) {
+      auto error = std::current_exception();
+      check_tuning();
+      CHECK(std::current_exception() == error);
+    }
     is_done = true;
   }
 

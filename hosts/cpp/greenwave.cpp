@@ -1,5 +1,7 @@
 #include "greenwave.hpp"
 
+#include <cxxabi.h>
+
 #include <cfenv>
 #include <exception>
 #include <memory>
@@ -28,6 +30,26 @@ thread_local Session *current_session = nullptr;
 }
 
 void leave_library(const Session &session) { std::fesetenv(&session.float_mode); }
+
+// A thread that's canceled or exits is unwound by a foreign exception, and the C++ runtime aborts
+// if a `catch` meets one of those while another error is being handled. So for as long as this
+// lives, the errors that the thread was handling are set aside.
+class ErrorsSetAside {
+ public:
+  ErrorsSetAside() : errors(swap_handled_errors(nullptr)) {}
+  ~ErrorsSetAside() {
+    if (errors) swap_handled_errors(errors);
+  }
+
+ private:
+  // The Itanium C++ ABI (2.2.2) keeps them in the first field of a thread's globals. This isn't
+  // inlined, since a fiber may have changed threads between two calls.
+  [[gnu::noinline]] static void *swap_handled_errors(void *errors) {
+    return std::exchange(*reinterpret_cast<void **>(abi::__cxa_get_globals()), errors);
+  }
+
+  void *errors;
+};
 
 template <class List>
 auto to_vector(const List &list) {
@@ -111,6 +133,7 @@ Outcome tune(Plan existing, std::vector<Approach> approaches, const Simulator &s
 greenwave_Reply greenwave_Simulator_run(const greenwave_Plan *plan, int64_t seed) {
   auto &session = *greenwave::current_session;
   greenwave::leave_library(session);
+  greenwave::ErrorsSetAside set_aside;
   try {
     session.delays = session.simulator(greenwave::to_plan(*plan), seed);
   } catch (...) {

@@ -144,6 +144,15 @@ void test_simulator_throws() {
   }
 }
 
+// The sanitizer checks that this frees the library's memory and both errors.
+void test_simulator_throws_while_an_error_is_handled() {
+  try {
+    throw Error("an earlier error");
+  } catch (const Error &) {
+    test_simulator_throws();
+  }
+}
+
 void test_threads_keep_their_own_simulators() {
   std::vector<std::thread> threads;
   for (int64_t best : {25, 35, 45, 55}) {
@@ -235,6 +244,7 @@ int main() {
   test_cycle_options();
   test_max_red_option();
   test_simulator_throws();
+  test_simulator_throws_while_an_error_is_handled();
   test_threads_keep_their_own_simulators();
   test_tuning_inside_a_run();
   test_approach_written_as_numbers();
