@@ -1,7 +1,7 @@
 # Notes
 
 ## Open questions
-- What should happen if no legal plan can meet `max_red`? The ticket doesn't say. Two phases in a cycle of 90 can't both have a red under 45, for example, and any search would then break rule 1, 2 or 12. For now, the search leaves out any cycle that can't meet the cap, and if that leaves none, the tuning is refused before any run, with a message that names `max_red`.
+None.
 
 ## Rules that must always hold
 1. No plan that's tested or returned cuts a pedestrian minimum or changes a clearance time, whatever its cycle.
@@ -16,13 +16,13 @@
 10. Every plan that's tested or returned is our existing plan, untouched, or has an allowed cycle.
 11. A new cycle is adopted only if it beats the plan that we really run, with its own cycle, on unused seeds and with no side road flagged.
 12. With a cap, no plan in the search, and no challenger, has a red that's longer than `max_red`. A phase's red is its plan's cycle, less its own green and its own clearance time.
-13. With no cap, every run and outcome is what it was before `max_red` was added.
+13. The search leaves out cycles that can't meet the cap, and if none is left, the tuning is refused before any run.
 14. Ending a thread during a run ends only that thread, even if it's handling an error.
 
 ## Other rules
 - With `min_cycle`, `max_cycle` and `cycle_step` all 0, only our existing cycle is allowed. Otherwise a cycle is allowed if it's in that range, is a multiple of the step (0 means 1), and fits every junction's minimums and clearances.
 - Unless all three are 0, `min_cycle` and `max_cycle` are from 1 to 600 and in order, `cycle_step` is from 0 to 600, and some cycle has to be allowed. A refusal for the last gives the shortest cycle that the minimums and clearances fit into.
-- `max_red` is from 0 to 600, and 0 means no cap. With a cap, the search only uses the allowed cycles at which some legal plan meets it, and a fixed cycle is never changed to meet it. A range that would be refused without the cap gets the same refusal with it.
+- `max_red` is from 0 to 600, and 0 means no cap. A fixed cycle is never changed to meet it, and the refusal of a cap names `max_red`. A range that would be refused without the cap gets the same refusal with it.
 - Our existing plan may be over the cap. It's still measured as we gave it, and kept unless it's beaten. The search then starts from greens that meet the cap.
 - Our existing cycle needn't be allowed, and we still keep our plan unless it's beaten. If it's the only one allowed, the runs and outcome are those of a fixed cycle.
 - Every plan in the search, and the challenger, has an allowed cycle. The search stops short of a cycle that takes a side road over its limit.

@@ -143,8 +143,8 @@ What's proved of delays is about the confirmation trials, in whole milliseconds,
 
 - That the search finds good plans. One that always returned your plan would keep every proof. It's a local search, so it may miss the best plan or cycle, and by a long way. `adopted` only says that the challenger beat your plan with no side road flagged.
 - That the search stops short of a cycle that takes a side road over its limit. It's proved that a flagged challenger isn't adopted.
-- That a range which allows only your cycle gives the runs and outcome of a fixed cycle, and that those are what they were before cycles could be tuned.
-- That the search goes right up to `max_red` where that helps, and that with no cap, the runs and outcome are what they were before there was one.
+- That a range which allows only your cycle gives the runs and outcome of a fixed cycle.
+- That the search goes right up to `max_red` where that helps.
 - How the search uses its trials: that it scores the two plans of one seed against each other, keeps about the room that each side road needs, gets past a freak run, usually stops short of plans that keep jamming, averages its last quarter, and repeats for the same seed.
 - That a repaired plan is close to its proposal, that offsets wrap the right way, and that greens and lags are scaled with the cycle.
 - That a margin gives 95% confidence, if the noise is roughly bell-shaped. The claims share the code's values of Student's t, which are only proved to be from 1.96 to 12.706. Tests check those by integration, and the margins on simulated noise.

@@ -301,8 +301,8 @@ uint64_t demo_hash(Options options) {
   return hash;
 }
 
-// The first hash is from before cycles could be tuned, and the last from before reds had a cap.
-void test_demo_road_is_as_it_was() {
+// These only change when the search is meant to.
+void test_demo_road_is_pinned() {
   const uint64_t at_fixed_cycle = 14098179788742799726u;
   CHECK(demo_hash(default_options()) == at_fixed_cycle);
   CHECK(demo_hash({200, 150, 1, 120, 120, 0, 0}) == at_fixed_cycle);
@@ -317,7 +317,7 @@ int main() {
                          std::thread(test_tight_limits, 10, 55, 16.0),
                          std::thread(test_tight_limits, 20, 58, 14.0), std::thread(test_tight_cap)};
 
-  test_demo_road_is_as_it_was();
+  test_demo_road_is_pinned();
   test_capped_demo_road();
   for (int64_t seed = 1; seed <= 10; seed++) test_road(random_road(5, seed), 200);
   for (int64_t seed = 1; seed <= 3; seed++) test_jammed_road(seed);
