@@ -903,3 +903,53 @@ test "if our plan is over the cap, the search starts at a cycle that keeps its g
   outcome = tune(existing, [main_road], Options { ..cycles_from(60, 180), max_red: 60 })
   expect outcome.challenger == plan_of([(60, 15, 0), (30, 15, 0)])
 }
+
+// One junction, where each phase serves an approach that needs this share of the cycle as green.
+// With less, its queue grows for as long as the run lasts.
+type Queues { needs: List<F64> }
+
+fn Queues.delays(self, cycle: Int, greens: [Int]) -> List<F64> {
+  List.filled_by(greens.size, at => {
+    overflow = max(@needs[at] * F64(cycle) / F64(greens[at]) - 1.0, 0.0)
+    F64(cycle - greens[at]).powi(2) / F64(2 * cycle) + 900.0 * overflow
+  })
+}
+
+Queues is Simulator {
+  fn run(self, plan: Plan, _seed: Int) -> Reply { :delays(@delays(plan.cycle, greens_of(plan))) }
+}
+
+// Tries every plan of two phases that the options allow, with minimums of 10 and clearances of 5.
+fn least_delay(queues: Queues, options: Options) -> F64 {
+  var least = F64.infinity()
+  for cycle in options.min_cycle..=options.max_cycle {
+    if cycle % options.cycle_step != 0 { continue }
+    for green in 10..=cycle - 20 {
+      greens = [green, cycle - 10 - green]
+      if greens.any(other => other + 5 > options.max_red) { continue }
+      delays = queues.delays(cycle, greens)
+      total = queues.needs[0] * delays[0] + queues.needs[1] * delays[1]
+      least = min(least, total / queues.needs.sum())
+    }
+  }
+
+  least
+}
+
+test "on any busy junction, with any cap, the challenger is near the best plan within it" {
+  var rng = random.new(each(0..300))
+  var needs: List<Int> = [rng.between(50, 65), rng.between(5, 15)]
+  rng.shuffle(edit needs)
+  queues = Queues { needs: needs.map(percent => F64(percent) / 100.0) }
+  approaches = needs.map(percent => Approach { road: :main, vehicles_per_hour: 60 * percent })
+
+  cycle = 10 * rng.between(8, 16)
+  green = rng.between(10, cycle - 20)
+  existing = Plan { cycle, junctions: [junction(0, [green, cycle - 10 - green])] }
+  range = cycles_from(60, 10 * rng.between(9, 18), [1, 5, 10][rng.below(3)])
+  options = Options { ..range, max_red: rng.between(45, 90), confirmation_seeds: 2 }
+  least = least_delay(queues, options)
+  with Simulator = take queues {
+    expect tune(existing, approaches, options).report.overall.challenger < 1.5 * least
+  }
+}
