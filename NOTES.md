@@ -26,7 +26,7 @@ None.
 - Our existing plan may be over the cap. It's still measured as we gave it, and kept unless it's beaten. The search then starts from greens that meet the cap.
 - Our existing cycle needn't be allowed, and we still keep our plan unless it's beaten. If it's the only one allowed, the runs and outcome are those of a fixed cycle.
 - Every plan in the search, and the challenger, has an allowed cycle. The search stops short of a cycle that takes a side road over its limit.
-- Of the cycles that it may use, the search starts at the nearest to ours, or the shorter of two. If our plan is over the cap, our cycle is first scaled by `max_red` over our longest red, and rounded down to one of those if it can be. A search of one round has no time to compare cycles, and stays there.
+- Of the cycles that it may use, the search starts at the nearest to ours, or the shorter of two. If our plan is over the cap, our cycle is first scaled by `max_red` over our longest red, and rounded down to one of those if it can be. If the cap then leaves under 15% of the cycle free at some junction, the start is the longest cycle at which it leaves that much, or else the shortest. A search of one round has no time to compare cycles, and stays there.
 - The order of the phases never changes. The first junction's offset is the reference for the rest, and is the remainder of our existing first offset divided by the plan's cycle.
 - A minimum green has to be at least a second, so no phase can be tuned away.
 - An existing plan that isn't legal is refused before any run.

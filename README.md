@@ -84,7 +84,7 @@ A cycle is allowed if it's in that range, is a multiple of the step, and is long
 
 - **A longer cycle makes pedestrians wait longer, which the delays don't show.** Set `max_cycle` with them in mind.
 - **A run must simulate the same span of traffic whatever the cycle is,** such as half an hour, and not a number of cycles. Otherwise the plans meet different traffic, and a short cycle can win just because its queues had less time to grow.
-- **The search may miss the best cycle.** It starts at the allowed cycle that's nearest to yours, unless your plan is over `max_red`, and follows the delay downhill, so it can stop at a cycle that only suits the offsets it has found. It gains least if your cycle is already about right.
+- **The search may miss the best cycle.** It starts at the allowed cycle that's nearest to yours, or a shorter one if `max_red` is tight, and follows the delay downhill, so it can stop at a cycle that only suits the offsets it has found. It gains least if your cycle is already about right.
 - **Give it at least 200 rounds,** and 600 for 40 junctions. It takes no more runs than a fixed cycle: in the first three quarters of the search, one round in four compares a shorter cycle with a longer one, and the cycle then holds still. On 100 six-junction model roads, with cycles from 60 to 180 in steps of 5, the plans to use had 13.7 s of delay after 50 rounds, 9.4 s after 100, 8.9 s after 200 and 8.8 s after 400.
 - **Give the range that you'd really use, and the finest step.** A wider range makes longer strides. After 200 rounds, those roads had 9.7 s with a range of 1 to 600, and 10.2 s with a step of 30.
 - The search stops short of a cycle that takes a side road over its limit, by a few percent more if it started far away. If a side road was over its limit in more than a third of the latest runs at the cycle that it reached, it falls back to the nearest one it has lately tried where none was.
@@ -105,7 +105,7 @@ A phase's red is its plan's cycle, less its own green and its own clearance time
 
 - **A plan that you keep may still be over the cap.** Your own plan is measured exactly as you gave it, and is kept unless it's beaten on delay. So check the verdict. `outcome.challenger` always meets the cap, and the report shows what it would cost.
 - **A cap that no plan can meet is refused before any run.** Each phase needs its minimum plus its clearance, or the cycle less `max_red` if that's more, and a junction's needs have to fit in the cycle. So two phases need a cap of at least half the cycle, and three need two thirds. With a range, the search leaves out the cycles that can't meet the cap, and you're only refused if none can.
-- **With a tight cap, the search is likelier to miss the best cycle.** It can stall near the longest one that meets the cap, where the greens have little room to move. So if your plan is over the cap, it starts at a cycle that's shorter in proportion. With a cap of 60, the demo's road averages 15.4 s of delay over its range of cycles, but 11.9 s if only 80 is allowed. Narrow the range if you can.
+- **With a tight cap, the search is likelier to miss the best cycle.** It starts at a cycle that's short enough for the greens to move, and for your plan's shares of green to meet the cap. If a shorter cycle loses with every green cut in proportion, it's tried again by cutting the greens that the cap had lengthened. Even so, with a cap of 60, the demo's road averages 15.4 s of delay over its range of cycles, but 11.9 s if only 80 is allowed. Narrow the range if you can.
 
 ## Room under a limit
 
@@ -144,7 +144,7 @@ What's proved of delays is about the confirmation trials, in whole milliseconds,
 - That the search finds good plans. One that always returned your plan would keep every proof. It's a local search, so it may miss the best plan or cycle, and by a long way. `adopted` only says that the challenger beat your plan with no side road flagged.
 - That the search stops short of a cycle that takes a side road over its limit. It's proved that a flagged challenger isn't adopted.
 - That a range which allows only your cycle gives the runs and outcome of a fixed cycle.
-- That the search goes right up to `max_red` where that helps.
+- That the search goes right up to `max_red` where that helps, and clears a jam that a shorter cycle within the cap would clear.
 - How the search uses its trials: that it scores the two plans of one seed against each other, keeps about the room that each side road needs, gets past a freak run, usually stops short of plans that keep jamming, averages its last quarter, and repeats for the same seed.
 - That a repaired plan is close to its proposal, that offsets wrap the right way, and that greens and lags are scaled with the cycle.
 - That a margin gives 95% confidence, if the noise is roughly bell-shaped. The claims share the code's values of Student's t, which are only proved to be from 1.96 to 12.706. Tests check those by integration, and the margins on simulated noise.

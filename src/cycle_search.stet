@@ -7,6 +7,7 @@ must not panic
 import ./approach { Approach, are_usable }
 import ./cycles { nearest }
 import ./gains { GainHistory }
+import ./proposal { Scaling }
 import ./trial { Milliseconds, Trial, covers }
 
 // One round in this many compares two cycles.
@@ -37,6 +38,8 @@ pub type CycleSearch {
   rounds: Int,
   // The cycle in seconds, which needn't be whole or allowed.
   position: F64,
+  // How the greens are carried to a shorter cycle.
+  pub readonly scaling: Scaling = :cycle,
   gains: GainHistory,
   late_runs: List<Run>,
 }
@@ -78,8 +81,17 @@ pub fn CycleSearch.pair(self, round: Int) -> (Int, Int)? {
 
 // Takes in how much better the longer cycle scored. A step multiplies the cycle, since ten seconds
 // matter more to a short cycle than to a long one.
-pub fn CycleSearch.step(edit self, gain: F64, round: Int) {
+pub fn CycleSearch.step(edit self, gain: F64, round: Int, is_cap_tight: Bool) {
   claim @allowed == old @allowed and @approaches == old @approaches
+
+  // A tight cap can make a shorter cycle lose only for how its greens were scaled. So it then gets
+  // a second chance with the other scaling, which is kept while it wins, and costs no step if not.
+  if gain > 0.0 and @scaling is :spare_time {
+    @scaling = :cycle
+    return
+  }
+
+  if gain > 0.0 and is_cap_tight { @scaling = :spare_time }
 
   strength = @gains.weigh(gain) else return
   shortest = F64(@allowed[0])

@@ -85,9 +85,9 @@ test "no second could be moved to bring the greens much nearer" (tenths: [i16; 3
   }
 }
 
-fn at_cycle(existing: Plan, cycle: Int, max_red: RedCap = 0) -> Plan {
+fn at_cycle(existing: Plan, cycle: Int, max_red: RedCap = 0, scaling: Scaling = :cycle) -> Plan {
   frame = existing.with_cycle(cycle)
-  repair(rescaled(timings_of(existing), existing, frame, max_red), frame, max_red)
+  repair(rescaled(timings_of(existing), existing, frame, max_red, scaling), frame, max_red)
 }
 
 test "at another cycle, the greens are scaled, and the minimums and clearances aren't" {
@@ -100,6 +100,17 @@ test "at another cycle, the greens are scaled, and the minimums and clearances a
 test "a longer cycle doesn't stretch a red past the cap" {
   existing = Plan { cycle: 90, junctions: [junction(0, [55, 25])] }
   expect at_cycle(existing, 100, max_red: 60).junctions == [junction(0, [55, 35])]
+}
+
+test "a green that the cap holds back can keep its length at a shorter cycle" {
+  existing = Plan { cycle: 120, junctions: [junction(0, [56, 54])] }
+  expect at_cycle(existing, 100, 61, :cycle).junctions == [junction(0, [46, 44])]
+  expect at_cycle(existing, 100, 61, :spare_time).junctions == [junction(0, [56, 34])]
+}
+
+test "with no spare time to share, the greens keep their shares of the cycle" {
+  existing = Plan { cycle: 120, junctions: [junction(0, [55, 55])] }
+  expect at_cycle(existing, 100, 60, :spare_time).junctions == [junction(0, [45, 45])]
 }
 
 test "a lag keeps its share of the cycle, wherever the first offset wraps to" {

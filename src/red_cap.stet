@@ -6,6 +6,9 @@ import ./plan { Phase, Plan, has_time_for, is_legal, is_safe_retiming }
 
 pub const longest_cap = 600
 
+// The search starts where the cap leaves at least this share of the cycle free to move.
+const free_share = 0.15
+
 // In whole seconds, where 0 means no cap.
 pub type RedCap = Int where 0 <= it <= longest_cap
 
@@ -74,6 +77,29 @@ pub fn can_meet_cap(existing: Plan, cycle: Int, max_red: RedCap) -> Bool {
 
   if max_red == 0 { return true }
   existing.junctions.all(junction => spare_time(junction.phases, cycle, max_red) >= 0)
+}
+
+// Returns whether the cap asks for more than some phase's minimum, at the plan's cycle.
+pub fn raises_a_minimum(plan: Plan, max_red: RedCap) -> Bool {
+  proved require is_legal(plan)
+
+  plan.junctions.any(junction => {
+    junction.phases.any(phase => least_green(phase, plan.cycle, max_red) > phase.min_green)
+  })
+}
+
+// Returns `wanted`, unless the cap leaves some junction's greens too little room to move there.
+// Then it returns the longest of the sorted `cycles` that has room, or else the shortest.
+pub fn cycle_with_room(wanted: Int, plan: Plan, cycles: [Int], max_red: RedCap) -> Int {
+  proved require cycles.size > 0
+
+  // Each phase takes the cycle less the cap, so the junction with the most has the least room.
+  var phase_count = 0
+  for junction in plan.junctions { phase_count = max(phase_count, junction.phases.size) }
+  longest = F64(phase_count) * F64(max_red) / (F64(phase_count - 1) + free_share)
+
+  if max_red == 0 or phase_count == 1 or F64(wanted) <= longest { return wanted }
+  cycles.last_where(cycle => F64(cycle) <= longest) else cycles[0]
 }
 
 // Returns the plan's own cycle if it meets the cap. Otherwise it returns the longest of the sorted

@@ -10,8 +10,11 @@ import ./approach { Approach, are_usable }
 import ./cycle_search { CycleSearch }
 import ./gains { GainHistory }
 import ./plan { Plan, has_time_for, is_legal, is_safe_retiming }
-import ./proposal { Timing, balanced_greens, fits, repair, rescaled, timings_of }
-import ./red_cap { RedCap, cycle_scaled_to_cap, meets_cap, retiming_suits_cap, suits_cap }
+import ./proposal { Scaling, Timing, balanced_greens, fits, repair, rescaled, timings_of }
+import ./red_cap {
+  RedCap, cycle_scaled_to_cap, cycle_with_room, meets_cap, raises_a_minimum, retiming_suits_cap,
+  suits_cap,
+}
 import ./room { Room }
 import ./score { Scorer }
 import ./trial { RunProblem, Simulator, run_trial, were_replies_good }
@@ -61,9 +64,9 @@ pub fn search(
   room = Room.new(averaged_rounds, confirmation_seeds)
   var rng = random.new(first_seed), scorer = Scorer.new(approaches, existing.junctions.size, room)
 
-  // At too long a cycle, the cap evens out the greens. The search tends to stall there, since a
-  // main road that's short of green does even worse at a shorter cycle.
-  start = cycle_scaled_to_cap(existing, cycles, max_red)
+  // At too long a cycle, the cap evens out the greens. The search would stall there, since it
+  // couldn't move them to learn which road is short of green.
+  start = cycle_with_room(cycle_scaled_to_cap(existing, cycles, max_red), existing, cycles, max_red)
 
   // The cycle holds still for the last quarter, so the challenger's timings are tuned for it.
   var cycle_search = CycleSearch.new(cycles, start, approaches, first_averaged)
@@ -76,12 +79,12 @@ pub fn search(
 
     seed = first_seed + round
     if cycle_search.pair(round) is some((shorter, longer)) {
-      baseline = plan_at(shorter, center, frame, existing, max_red)
-      candidate = plan_at(longer, center, frame, existing, max_red)
+      baseline = plan_at(shorter, center, frame, existing, max_red, cycle_search.scaling)
+      candidate = plan_at(longer, center, frame, existing, max_red, cycle_search.scaling)
       trial = run_trial(baseline, candidate, seed, approaches.size)
 
       // The scorer learns nothing here, since these plans may be far from the center.
-      cycle_search.step(scorer.gain(trial), round)
+      cycle_search.step(scorer.gain(trial), round, raises_a_minimum(frame, max_red))
       cycle_search.record(trial, (shorter, longer), round)
     } else {
       progress = F64(round) / F64(rounds)
@@ -106,7 +109,7 @@ pub fn search(
     cycle = cycle_search.current()
     if cycle != frame.cycle {
       previous = replace(edit frame, existing.with_cycle(cycle))
-      center = rescaled(center, previous, frame, max_red)
+      center = rescaled(center, previous, frame, max_red, cycle_search.scaling)
     }
 
     // The center never stops jittering, so the challenger is its average over the last quarter.
@@ -121,7 +124,14 @@ pub fn search(
 }
 
 // Returns the plan that `center`, which is timed for `frame`, becomes at another cycle.
-fn plan_at(cycle: Int, center: [Timing], frame: Plan, existing: Plan, max_red: RedCap) -> Plan {
+fn plan_at(
+  cycle: Int,
+  center: [Timing],
+  frame: Plan,
+  existing: Plan,
+  max_red: RedCap,
+  scaling: Scaling,
+) -> Plan {
   proved require is_legal(existing) and is_safe_retiming(frame, existing) and fits(center, frame)
   proved require cycle >= 1 and has_time_for(cycle, existing)
   proved require suits_cap(cycle, existing, max_red)
@@ -129,7 +139,7 @@ fn plan_at(cycle: Int, center: [Timing], frame: Plan, existing: Plan, max_red: R
   claim meets_cap(result, max_red)
 
   other = existing.with_cycle(cycle)
-  repair(rescaled(center, frame, other, max_red), other, max_red)
+  repair(rescaled(center, frame, other, max_red, scaling), other, max_red)
 }
 
 // The more timings there are, the less one round says about each, so the shorter its step is.
