@@ -1,5 +1,6 @@
 // Tests how good the search's plans are, over twenty tunings each of some roads that we know well.
 #include <future>
+#include <numeric>
 
 #include "check.hpp"
 #include "traffic.hpp"
@@ -11,6 +12,8 @@ namespace {
 struct Tally {
   int adopted = 0;
   std::vector<double> delays;  // Those of the plans to use.
+
+  double average() const { return std::accumulate(delays.begin(), delays.end(), 0.0) / 20; }
 };
 
 Tally tune_twenty_times(const traffic::Corridor &corridor, const Plan &existing, Options options) {
@@ -39,8 +42,19 @@ void test_jam_is_cleared(int64_t max_red) {
   CHECK(std::count_if(delays.begin(), delays.end(), [](double delay) { return delay < 15; }) >= 18);
 }
 
+// The side road waits 57 seconds, give or take 23. At the 66 that its room allows, the overall
+// delay falls from 5.0 seconds to 2.9.
+void test_quiet_side_road() {
+  traffic::Corridor corridor{1700, 600, {{"", 0, {{"", 10, 80}}}}};
+  Plan existing{160, {{0, {{126, 7, 4}, {26, 7, 4}}}}};
+  Tally tally = tune_twenty_times(corridor, existing, default_options());
+  std::printf("A quiet side road: %d adopted, %.2f s of delay\n", tally.adopted, tally.average());
+  CHECK(tally.adopted >= 17 && tally.average() < 3.8);
+}
+
 }  // namespace
 
 int main() {
+  test_quiet_side_road();
   for (int64_t max_red = 55; max_red <= 70; max_red++) test_jam_is_cleared(max_red);
 }
