@@ -419,6 +419,47 @@ test "on nearly any road, a challenger keeps about the room that it needs to be 
   expect adoptions >= if swing == 0.0 { 100 } else { 90 }
 }
 
+// A LinearRoad whose side roads vary by chance, with a standard deviation of `spread` times their
+// usual delay.
+type NoisySides { road: LinearRoad, spread: F64 }
+
+NoisySides is Simulator {
+  fn run(self, plan: Plan, seed: Int) -> Reply {
+    var reply = @road.run(plan, seed), traffic = random.new(seed)
+    if edit reply is :delays(delays) {
+      for at in 1..delays.size by 2 {
+        delays[at] *= 1.0 + @spread * 12.0.sqrt() * (traffic.float() - 0.5)
+      }
+    }
+
+    reply
+  }
+}
+
+test "however much a side road varies, the search aims it about where the rule for the room says" {
+  spread = each(0.0, 0.05, 0.1, 0.2, 0.4)
+  road = LinearRoad { main_share: each(0.4, 1.0, 3.0) }
+  existing = Plan { cycle: 120, junctions: List.filled(each(1, 3), even_junction(120)) }
+  var rng = random.new(1), left = List<F64>(), rooms = List<F64>()
+  for first_seed in 1..40_000 by 1000 {
+    limit = rng.between(65, 90)
+    approaches = existing.junctions.flat_map(_ => [main_road, side_road(limit)])
+    with Simulator = NoisySides { road, spread } {
+      for signal in tune(existing, approaches, Options { first_seed }).challenger.junctions {
+        delay = F64(120 - signal.phases[1].green)
+        left.push(F64(limit) - delay)
+        rooms.push(0.5 + 0.57 * spread * delay)
+      }
+    }
+  }
+
+  // A green moves slowly if the main road gains little by it, or if other junctions drown it out.
+  is_slow = road.main_share < 1.0 or existing.junctions.size > 1
+  room = rooms.sum() / F64(rooms.size)
+  tolerance = if is_slow { 2.0 + 0.5 * room } else { 1.0 + 0.1 * room }
+  expect (left.sum() / F64(left.size) - room).abs() <= tolerance
+}
+
 fn cycles_from(min_cycle: Int, max_cycle: Int, cycle_step: Int = 0) -> Options {
   Options { min_cycle, max_cycle, cycle_step }
 }
