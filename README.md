@@ -118,6 +118,7 @@ Here `s` is the standard deviation of that road's delay over the latest rounds: 
 - If a limit is closer to today's delay than the room, the search takes green from the main road, and the challenger can be worse than your plan. A delay whose standard deviation is a tenth of itself gets about 6% plus the half second. Loosen that limit, or use more rounds and seeds.
 - It's sometimes too little, and the verdict is `over_limit`. That happened on about 1 model road in 25 with limits 3% or 10% above today's delays. It's likelier with a short search, or where a second of green moves the delay by much more than a second.
 - Below about ten confirmation seeds, the margin grows faster than the room, so expect more `over_limit` on noisy roads.
+- The search can stop short of its aim, by up to about half the room again, if the main road gains little from the side road's green. With several junctions, it can miss a very noisy road's aim by as much either way.
 - The search's own moves count as variation, so a steady road gets a little more than its half second, and more again with few rounds or seeds.
 - A jam that came only once in the latest rounds adds no room, though it may come again in confirmation. Several add much more than a plan that avoids them needs, though a delay counts as at most twice its limit.
 

@@ -15,6 +15,8 @@ const max_remembered = 50
 
 pub type Room {
   pub readonly seconds: F64,
+  // The standard deviation of the latest delays.
+  pub readonly spread: F64 = 0.0,
   // The standard error, as a share of the delay's standard deviation.
   error_share: F64,
   // Older rounds are forgotten, or the search's early strides would count as noise.
@@ -35,8 +37,8 @@ pub fn Room.learn(edit self, delay: F64) {
   @recent_delays.push(delay)
   if @recent_delays.size > @remembered_rounds { @recent_delays.remove(0) }
 
-  spread = standard_deviation(without_furthest(@recent_delays))
-  @seconds = rounding_room + standard_errors * @error_share * spread
+  @spread = standard_deviation(without_furthest(@recent_delays))
+  @seconds = rounding_room + standard_errors * @error_share * @spread
 }
 
 // This keeps one freak run from setting the room.

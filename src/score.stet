@@ -6,13 +6,23 @@ import ./approach { Approach, are_usable, overall_delay }
 import ./room { Room }
 import ./trial { Milliseconds, Trial, covers }
 
-// A price rises by this many penalties in a trial that's over the target by a whole limit. It's
-// steep, since a road that's over its target by only a few percent is over its limit too.
-const price_step = 8.0
+// A price rises by this much in a trial that's over the target by one standard deviation. In those
+// units, chance shakes a quiet road's price no more than a busy one's, and a steady road's price
+// soon answers even a fraction of a second.
+const price_step = 0.5
+const largest_price_step = 3.0
+
+// This many seconds are added to a standard deviation, which could otherwise be zero.
+const least_spread = 0.1
+
+// A road whose standard deviation is this share of its limit can have a price as low as -1.
+const noisy_share = 0.12
+const lowest_price = -5.0
 
 // The search aims each side road at a target, which is its limit less the room that it needs. A
 // fixed penalty for each second over the target loses to a main road that's busy enough. So each
-// such second also has a price, which rises for as long as the road is over its target.
+// such second also has a price, in penalties, which rises for as long as the road is over its
+// target, and falls while it's under.
 pub type Scorer {
   pub readonly approaches: List<Approach>,
   penalty: F64,
@@ -44,7 +54,10 @@ pub fn Scorer.score(self, delays: [Milliseconds]) -> F64 {
   for at, approach in @approaches {
     :side(limit) = approach.road else continue
     target = F64(limit) - @rooms[at].seconds
-    score += (@penalty + @prices[at]) * max(F64(delays[at]) / 1000.0 - target, 0.0)
+
+    // A negative price takes away more and more of the penalty, but never all of it.
+    penalties = if @prices[at] < 0.0 { @prices[at].exp() } else { 1.0 + @prices[at] }
+    score += penalties * @penalty * max(F64(delays[at]) / 1000.0 - target, 0.0)
   }
 
   score
@@ -71,7 +84,16 @@ pub fn Scorer.learn(edit self, trial: Trial) {
     @rooms[at].learn(seconds)
 
     target = F64(limit) - @rooms[at].seconds
-    excess = (seconds - target) / F64(limit)
-    @prices[at] = max(@prices[at] + price_step * @penalty * excess, 0.0)
+    spread = @rooms[at].spread
+    step = price_step * (seconds - target) / (spread + least_spread)
+    price = @prices[at] + step.clamp(-largest_price_step, largest_price_step)
+    @prices[at] = max(price, least_price(spread, limit))
   }
+}
+
+// A noisy road is over its target in many runs, even if it's well under on average. A price that
+// stopped at zero would keep those rises and forget the falls, and hold the road far too low. A
+// steadier road keeps nearly all of its penalty, which guards it as the other timings move.
+fn least_price(spread: F64, limit: Int) -> F64 {
+  max(-(spread / F64(limit) / noisy_share).powi(2), lowest_price)
 }

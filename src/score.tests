@@ -28,8 +28,17 @@ test "each second over the target is penalized" {
 
 test "a price rises while its road is over the target, and then falls as far as zero" {
   expect 0.0 < price_after([60_000]) < price_after([60_000, 60_000])
-  expect 0.0 < price_after([60_000, 40_000]) < price_after([60_000])
+  expect 0.0 < price_after([60_000, 49_400]) < price_after([60_000])
   expect price_after([60_000, 0, 0]) == 0.0
+}
+
+test "a steady road's price answers a fraction of a second" {
+  expect price_after(List.filled(10, 49_700)) > 2.0
+}
+
+test "a noisy road that's under its target on average pays less than the penalty, but not nothing" {
+  delays = List<Milliseconds>.filled_by(100, at => [10_000, 10_000, 70_000][at % 3])
+  expect -0.25 < price_after(delays) < -0.2
 }
 
 test "a gridlocked run raises a price no more than a bad one" {
