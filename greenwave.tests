@@ -460,6 +460,34 @@ test "however much a side road varies, the search aims it about where the rule f
   expect (left.sum() / F64(left.size) - room).abs() <= tolerance
 }
 
+// At each junction, the main road waits for the rest of the cycle after the first green, times
+// `main_share`. The side road waits for that green, and `extra` more. There's no noise.
+type SteadyRoad { extra: F64, main_share: F64 = 1.0 }
+
+SteadyRoad is Simulator {
+  fn run(self, plan: Plan, _seed: Int) -> Reply {
+    greens = plan.junctions.map(signal => F64(signal.phases[0].green))
+    :delays(greens.flat_map(green => [@main_share * (F64(plan.cycle) - green), green + @extra]))
+  }
+}
+
+// The longest first green is 95, where the side road waits 96 seconds.
+test "a steady side road ends within a limit that's reached just before its minimum green"
+    with Simulator = SteadyRoad { extra: 1.0 } {
+  limit = each(92..=96)
+  options = Options { first_seed: 1 + each(0..20) * 10_000 }
+  outcome = tune(one_junction(120), [main_road, side_road(limit)], options)
+  expect outcome.report.verdict == :adopted and limit - 3 <= greens_of(outcome.plan)[0] < limit
+}
+
+// A cap of 50 allows a first green of 45, where the side road waits 45.25 seconds.
+test "a steady side road ends within a limit that's reached just before the cap"
+    with Simulator = SteadyRoad { extra: 0.25 } {
+  options = Options { max_red: each(0, 49, 50, 51), first_seed: 1 + each(0..20) * 10_000 }
+  outcome = tune(one_junction(90), [main_road, side_road(45)], options)
+  expect outcome.report.verdict == :adopted and greens_of(outcome.plan)[0] is 43 | 44
+}
+
 fn cycles_from(min_cycle: Int, max_cycle: Int, cycle_step: Int = 0) -> Options {
   Options { min_cycle, max_cycle, cycle_step }
 }
