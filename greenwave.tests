@@ -488,6 +488,27 @@ test "a steady side road ends within a limit that's reached just before the cap"
   expect outcome.report.verdict == :adopted and greens_of(outcome.plan)[0] is 43 | 44
 }
 
+test "a steady side road ends within any limit that our plan meets, and not far within" {
+  var rng = random.new(each(0..150))
+  cycle = rng.between(50, 200)
+  green = rng.between(10, cycle - 20)
+  junctions = List.filled(rng.between(1, 2), junction(0, [green, cycle - 10 - green]))
+  longest_red = max(green + 5, cycle - green - 5)
+  max_red = if rng.chance(0.5) { longest_red + rng.below(12) } else { 0 }
+  longest = if max_red == 0 { cycle - 20 } else { min(cycle - 20, max_red - 5) }
+  extra = F64(1 + rng.below(20)) / 20.0
+
+  with Simulator = SteadyRoad { extra, main_share: [1.0, 3.0, 10.0][rng.below(3)] } {
+    for limit in green + 1..=longest + 3 {
+      if green + 2 < limit < longest - 5 and limit % 16 != 0 { continue }
+      approaches = junctions.flat_map(_ => [main_road, side_road(limit)])
+      outcome = tune(Plan { cycle, junctions }, approaches, Options { max_red, first_seed: limit })
+      best = min(limit - 1, longest)
+      expect outcome.challenger.junctions.all(signal => best - 2 <= signal.phases[0].green <= best)
+    }
+  }
+}
+
 fn cycles_from(min_cycle: Int, max_cycle: Int, cycle_step: Int = 0) -> Options {
   Options { min_cycle, max_cycle, cycle_step }
 }
