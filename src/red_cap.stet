@@ -83,9 +83,13 @@ pub fn can_meet_cap(existing: Plan, cycle: Int, max_red: RedCap) -> Bool {
 pub fn raises_a_minimum(plan: Plan, max_red: RedCap) -> Bool {
   proved require is_legal(plan)
 
-  plan.junctions.any(junction => {
-    junction.phases.any(phase => least_green(phase, plan.cycle, max_red) > phase.min_green)
-  })
+  for junction in plan.junctions {
+    for phase in junction.phases {
+      if least_green(phase, plan.cycle, max_red) > phase.min_green { return true }
+    }
+  }
+
+  false
 }
 
 // Returns `wanted`, unless the cap leaves some junction's greens too little room to move there.
