@@ -41,6 +41,9 @@ pub fn Room.learn(edit self, delay: F64) {
   @seconds = rounding_room + standard_errors * @error_share * @spread
 }
 
+// The average of the latest delays, in seconds.
+pub fn Room.usual_delay(self) -> F64 { mean(without_furthest(@recent_delays)) }
+
 // This keeps one freak run from setting the room.
 fn without_furthest(take delays: List<F64>) -> List<F64> {
   center = mean(delays)

@@ -73,11 +73,31 @@ pub fn search(
   var frame = existing.with_cycle(cycle_search.current())
   var center = rescaled(timings_of(existing), existing, frame, max_red)
   var average = center, gains = GainHistory.new(memory_rounds)
+
+  // A minimum or the cap can cut a nudge short on one side. The plans that are run then lean away
+  // from it, and the prices only know about those. This adds up the lean over the last quarter.
+  var lean = difference(center, center, frame)
   for round in 0..rounds {
     invariant is_safe_retiming(frame, existing) and cycles.has(frame.cycle)
     invariant Simulator.run.calls.size == 2 * round and were_replies_good(approaches.size)
 
     seed = first_seed + round
+
+    // If they leaned, the last round measures what the rest of the way would cost the side roads.
+    if round == rounds - 1 and round > first_averaged {
+      proof retiming_suits_cap(frame, existing, max_red)
+      bold = repair(average, frame, max_red)
+
+      // This is four times the average plan's lean, so that rounding doesn't hide a small one.
+      weight = 2.0 / F64(round - first_averaged)
+      wary = repair(moved(average, lean, weight, frame, max_red), frame, max_red)
+      if wary != bold {
+        share = scorer.retreat(run_trial(wary, bold, seed, approaches.size))
+        back = difference(timings_of(wary), timings_of(bold), frame)
+        return repair(moved(timings_of(bold), back, share, frame, max_red), frame, max_red)
+      }
+    }
+
     if cycle_search.pair(round) is some((shorter, longer)) {
       baseline = plan_at(shorter, center, frame, existing, max_red, cycle_search.scaling)
       candidate = plan_at(longer, center, frame, existing, max_red, cycle_search.scaling)
@@ -98,6 +118,10 @@ pub fn search(
       gain = scorer.gain(trial)
       scorer.learn(trial)
       cycle_search.record(trial, (frame.cycle, frame.cycle), round)
+      if round >= first_averaged {
+        lean = added(lean, difference(ahead, center, frame), 1.0, frame)
+        lean = added(lean, difference(behind, center, frame), 1.0, frame)
+      }
 
       if gains.weigh(gain) is some(strength) {
         // The direction is taken after balancing, which undoes any nudge past a minimum or the cap.
@@ -196,7 +220,14 @@ fn difference(left: [Timing], right: [Timing], existing: Plan) -> List<Timing> {
   proved require fits(left, existing) and fits(right, existing)
   claim fits(result, existing)
 
-  List.filled_by(existing.junctions.size, at => sum(left[at], right[at], -1.0))
+  added(left, right, -1.0, existing)
+}
+
+fn added(start: [Timing], direction: [Timing], factor: F64, existing: Plan) -> List<Timing> {
+  proved require fits(start, existing) and fits(direction, existing)
+  claim fits(result, existing)
+
+  List.filled_by(existing.junctions.size, at => sum(start[at], direction[at], factor))
 }
 
 fn sum(start: Timing, direction: Timing, factor: F64) -> Timing {
