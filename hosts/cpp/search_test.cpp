@@ -3,6 +3,7 @@
 #include <numeric>
 
 #include "check.hpp"
+#include "demo_road.hpp"
 #include "traffic.hpp"
 
 using namespace greenwave;
@@ -52,9 +53,19 @@ void test_quiet_side_road() {
   CHECK(tally.adopted >= 17 && tally.average() < 3.8);
 }
 
+// A change to the search may not cost the demo's road more than 5% of these delays.
+void test_demo_road(Options options, double usual_delay) {
+  Tally tally = tune_twenty_times(demo::corridor, demo::existing, options);
+  std::printf("The demo's road: %.2f s of delay, against %.1f s\n", tally.average(), usual_delay);
+  CHECK(tally.adopted == 20 && tally.average() <= 1.05 * usual_delay);
+}
+
 }  // namespace
 
 int main() {
+  test_demo_road({200, 150, 1, 0, 0, 0, 0}, 10.8);
+  test_demo_road({200, 150, 1, 0, 0, 0, 85}, 13.8);
+  for (int64_t max_red : {0, 85}) test_demo_road({200, 150, 1, 60, 180, 5, max_red}, 9.2);
   test_quiet_side_road();
   for (int64_t max_red = 55; max_red <= 70; max_red++) test_jam_is_cleared(max_red);
 }
