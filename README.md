@@ -64,7 +64,7 @@ int main() {
 - The margins can't allow for a jam that no confirmation seed met. The default of 150 seeds meets a gridlock that comes on one seed in 50 about 95 times in 100. With fewer, you risk adopting such a plan: it gets through 100 seeds 13 times in 100, and 30 seeds more than half the time. To catch a jam of one seed in N with 95% confidence, set `confirmation_seeds` to at least 3 × N.
 - Jams that recur are taken to be the plan's fault, so a simulator that jams by chance slows the search. With such jams in 2% of runs, it found about half of the usual gain.
 - Bad input throws `greenwave::Error` before any run. An exception from your simulator stops the tuning and comes back to you.
-- Several threads or fibers can tune at once. Running out of memory inside the library aborts the program.
+- Several threads or fibers can tune at once. A thread can be canceled or exit during a run, even inside a `catch` block. Running out of memory inside the library aborts the program.
 
 hosts/cpp/greenwave.hpp has the whole interface, and NOTES.md has the finer rules.
 
@@ -85,11 +85,13 @@ A cycle is allowed if it's in that range, is a multiple of the step, and is long
 - **A longer cycle makes pedestrians wait longer, which the delays don't show.** Set `max_cycle` with them in mind.
 - **A run must simulate the same span of traffic whatever the cycle is,** such as half an hour, and not a number of cycles. Otherwise the plans meet different traffic, and a short cycle can win just because its queues had less time to grow.
 - **The search may miss the best cycle.** It starts at the allowed cycle that's nearest to yours, or a shorter one if `max_red` is tight, and follows the delay downhill, so it can stop at a cycle that only suits the offsets it has found. It gains least if your cycle is already about right.
-- **Give it at least 200 rounds,** and 600 for 40 junctions. It takes no more runs than a fixed cycle: in the first three quarters of the search, one round in four compares a shorter cycle with a longer one, and the cycle then holds still. On 100 six-junction model roads, with cycles from 60 to 180 in steps of 5, the plans to use had 13.7 s of delay after 50 rounds, 9.4 s after 100, 8.9 s after 200 and 8.8 s after 400.
-- **Give the range that you'd really use, and the finest step.** A wider range makes longer strides. After 200 rounds, those roads had 9.7 s with a range of 1 to 600, and 10.2 s with a step of 30.
+- **A range can do worse than your own cycle,** and still be `adopted`. Allow for over 20% more delay than a tuning at your fixed cycle on up to about one road in twenty. It depends on the roads: slow/range_survey.sh finds 6 of its 500, the worst with 11.3 s against 7.9 s, and 247 where the range is better by as much. REVIEWS.md has a harder set, with 29 of 500.
+- **Check for that with a second tuning** of your original plan, with `min_cycle`, `max_cycle` and `cycle_step` all 0. Keep the other options, including `first_seed`, so that both challengers are confirmed on the same seeds. If both are adopted, use the one with the lower `overall.challenger`, and if only one is, use that.
+- **Give it at least 200 rounds,** and 600 for 40 junctions. It takes no more runs than a fixed cycle: in the first three quarters of the search, one round in four compares a shorter cycle with a longer one, and the cycle then holds still. On 100 six-junction model roads, with cycles from 60 to 180 in steps of 5, the plans to use had 13.1 s of delay after 50 rounds, 9.4 s after 100, 8.8 s after 200 and 8.7 s after 400.
+- **Give the range that you'd really use, and the finest step.** A wider range makes longer strides. After 200 rounds, those roads had 9.2 s with a range of 1 to 600, and 9.8 s with a step of 30.
 - The search stops short of a cycle that takes a side road over its limit, by a few percent more if it started far away. If a side road was over its limit in more than a third of the latest runs at the cycle that it reached, it falls back to the nearest one it has lately tried where none was.
 
-On the tests' 20 model roads, which run 120 to 180 seconds, the plans to use have 8.72 s of delay. That compares with 15.70 s at a fixed cycle, and 8.66 s for the best of five tunings from plans that were rescaled by hand.
+On the tests' 20 model roads, which run 120 to 180 seconds, the plans to use have 8.62 s of delay. That compares with 15.56 s at a fixed cycle, and 8.70 s for the best of five tunings from plans that were rescaled by hand.
 
 ## Cap the reds
 
@@ -105,7 +107,7 @@ A phase's red is its plan's cycle, less its own green and its own clearance time
 
 - **A plan that you keep may still be over the cap.** Your own plan is measured exactly as you gave it, and is kept unless it's beaten on delay. So check the verdict. `outcome.challenger` always meets the cap, and the report shows what it would cost.
 - **A cap that no plan can meet is refused before any run.** Each phase needs its minimum plus its clearance, or the cycle less `max_red` if that's more, and a junction's needs have to fit in the cycle. So two phases need a cap of at least half the cycle, and three need two thirds. With a range, the search leaves out the cycles that can't meet the cap, and you're only refused if none can.
-- **With a tight cap, the search is likelier to miss the best cycle.** It starts at a cycle that's short enough for the greens to move, and for your plan's shares of green to meet the cap. If a shorter cycle loses with every green cut in proportion, it's tried again by cutting the greens that the cap had lengthened. Even so, with a cap of 60, the demo's road averages 15.4 s of delay over its range of cycles, but 11.9 s if only 80 is allowed. Narrow the range if you can.
+- **With a tight cap, the search is likelier to miss the best cycle.** It starts at a cycle that's short enough for the greens to move, and for your plan's shares of green to meet the cap. If a shorter cycle loses with every green cut in proportion, it's tried again by cutting the greens that the cap had lengthened. Even so, with a cap of 60, the demo's road averages 16.1 s of delay over its range of cycles, but 11.3 s if only 80 is allowed. Narrow the range if you can.
 
 ## Room under a limit
 
@@ -113,10 +115,12 @@ The search aims each side road under its limit by half a second, since greens ar
 
     room = 0.5 + 3.5 × s × √(4 / rounds + 1 / confirmation_seeds)
 
-Here `s` is the standard deviation of that road's delay over the latest rounds: a quarter of `rounds`, up to 50, with the most extreme one left out. With the defaults, the room is 0.5 + 0.57 × `s`. It's an estimate, so it can cost you a gain, but confirmation still decides what's adopted. It falls short in these ways:
+Here `s` is the standard deviation of that road's delay over the latest rounds: a quarter of `rounds`, up to 50, with the most extreme one left out. With the defaults, the room is 0.5 + 0.57 × `s`. Near a minimum green or the cap, the search's last round measures the challenger, which is then moved back if it takes up that room.
+
+The room is an estimate, so it can cost you a gain, but confirmation still decides what's adopted. It falls short in these ways:
 
 - If a limit is closer to today's delay than the room, the search takes green from the main road, and the challenger can be worse than your plan. A delay whose standard deviation is a tenth of itself gets about 6% plus the half second. Loosen that limit, or use more rounds and seeds.
-- It's sometimes too little, and the verdict is `over_limit`. That happened on about 1 model road in 25 with limits 3% or 10% above today's delays. It's likelier with a short search, or where a second of green moves the delay by much more than a second.
+- It's sometimes too little, and the verdict is `over_limit`. That happened on about 1 model road in 30 with limits 3% or 10% above today's delays. It's likelier with a short search, or where a second of green moves the delay by much more than a second. Steady roads whose delay moves by no more than the green does were never over on a single junction, and in about 1 tuning in 3,000 on 2 to 7 junctions.
 - Below about ten confirmation seeds, the margin grows faster than the room, so expect more `over_limit` on noisy roads.
 - The search can stop short of its aim, by up to about half the room again, if the main road gains little from the side road's green. With several junctions, it can miss a very noisy road's aim by as much either way.
 - The search's own moves count as variation, so a steady road gets a little more than its half second, and more again with few rounds or seeds.
@@ -146,10 +150,10 @@ What's proved of delays is about the confirmation trials, in whole milliseconds,
 - That the search stops short of a cycle that takes a side road over its limit. It's proved that a flagged challenger isn't adopted.
 - That a range which allows only your cycle gives the runs and outcome of a fixed cycle.
 - That the search goes right up to `max_red` where that helps, and clears a jam that a shorter cycle within the cap would clear.
-- How the search uses its trials: that it scores the two plans of one seed against each other, keeps about the room that each side road needs, gets past a freak run, usually stops short of plans that keep jamming, averages its last quarter, and repeats for the same seed.
+- How the search uses its trials: that it scores the two plans of one seed against each other, keeps about the room that each side road needs, however noisy it is, holds a steady one within its limit near a minimum green or the cap, gets past a freak run, usually stops short of plans that keep jamming, averages its last quarter, and repeats for the same seed.
 - That a repaired plan is close to its proposal, that offsets wrap the right way, and that greens and lags are scaled with the cycle.
 - That a margin gives 95% confidence, if the noise is roughly bell-shaped. The claims share the code's values of Student's t, which are only proved to be from 1.96 to 12.706. Tests check those by integration, and the margins on simulated noise.
 - That the report's rounding is small. It agrees with a separate, plain version to a ten-millionth of a second.
 - That a trial keeps its two replies apart when the challenger is your own plan.
 - Which problem a refusal names, and its message.
-- The C++ wrapper. test/hosts.sh builds and runs its tests.
+- The C++ wrapper, including that ending a thread during a run ends only that thread. test/hosts.sh builds and runs its tests.
