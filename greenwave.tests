@@ -509,6 +509,68 @@ test "a steady side road ends within any limit that our plan meets, and not far 
   }
 }
 
+// A road that waits for the cycle less the greens of its `phases`. Its delay is `share` times that
+// wait, plus `extra`.
+type Waiter { phases: List<Int>, junction: Int = 0, share: F64 = 1.0, extra: F64 = 0.0 }
+
+fn Waiter.delay(self, plan: Plan) -> F64 {
+  green = @phases.sum(at => plan.junctions[@junction].phases[at].green)
+  @share * F64(plan.cycle - green) + @extra
+}
+
+type Waits { roads: List<Waiter> }
+
+Waits is Simulator {
+  fn run(self, plan: Plan, _seed: Int) -> Reply { :delays(@roads.map(road => road.delay(plan))) }
+}
+
+// Each junction's first phase serves a main road, and the rest serve side roads with these limits.
+fn tune_waits(
+  existing: Plan,
+  limits: [Int],
+  main_share: F64,
+  extra: F64,
+  options: Options,
+) -> Outcome {
+  var roads = List<Waiter>(), approaches = List<Approach>()
+  for at in 0..existing.junctions.size {
+    roads.push(Waiter { junction: at, phases: [0], share: main_share })
+    approaches.push(main_road)
+    for index, limit in limits {
+      roads.push(Waiter { junction: at, phases: [index + 1], extra })
+      approaches.push(side_road(limit))
+    }
+  }
+
+  with Simulator = Waits { roads } { tune(existing, approaches, options) }
+}
+
+test "a steady side road ends within its limit, though its phase is the middle one" {
+  options = Options { first_seed: 1 + each(0..20) * 10_000 }
+  outcome = tune_waits(plan_of(List.filled(3, (35, 15, 5))), [96, 104], 1.0, 0.25, options)
+  expect outcome.report.verdict == :adopted and 59 <= greens_of(outcome.plan)[0] <= 63
+}
+
+test "of three steady side roads, one needs just a second more than its minimum" {
+  existing = plan_of([(45, 19, 5), (38, 14, 5), (11, 10, 5), (30, 15, 5)])
+  options = Options { max_red: each(0, 130), first_seed: 1 + each(0..20) * 10_000 }
+  outcome = tune_waits(existing, [116, 134, 126], 4.0, 0.05, options)
+  expect outcome.report.verdict == :adopted and 59 <= greens_of(outcome.plan)[0] <= 65
+}
+
+test "two steady side roads each need just a second more than the cap gives them" {
+  existing = plan_of([(11, 8, 5), (29, 9, 5), (19, 15, 5)])
+  options = Options { max_red: 60, first_seed: 1 + each(0..20) * 10_000 }
+  outcome = tune_waits(existing, [56, 59], 4.0, 0.1, options)
+  expect outcome.report.verdict == :adopted and 20 <= greens_of(outcome.plan)[0] <= 24
+}
+
+test "steady side roads end within their limits at four junctions of four phases" {
+  existing = Plan { cycle: 120, junctions: List.filled(4, junction(0, [25, 25, 25, 25])) }
+  options = Options { first_seed: 1 + each(0..20) * 10_000 }
+  expect tune_waits(existing, [100, 105, 110], 3.0, 0.25, options).report.verdict == :adopted
+}
+
 fn cycles_from(min_cycle: Int, max_cycle: Int, cycle_step: Int = 0) -> Options {
   Options { min_cycle, max_cycle, cycle_step }
 }
