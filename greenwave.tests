@@ -571,6 +571,84 @@ test "steady side roads end within their limits at four junctions of four phases
   expect tune_waits(existing, [100, 105, 110], 3.0, 0.25, options).report.verdict == :adopted
 }
 
+// Draws a junction whose greens are up to `most_spare` over their minimums. Half of the time, the
+// options have a cap that it meets.
+fn random_junction(edit rng: random.Rng, phase_count: Size, most_spare: Int) -> (Plan, Options) {
+  existing = plan_of(List.filled_by(phase_count, _ => {
+    min_green = rng.between(7, 20)
+    (min_green + rng.between(0, most_spare), min_green, 5)
+  }))
+
+  cap = (reds_of(existing).max() else panic("there's no phase")) + rng.below(12)
+  max_red = if cap <= 600 and rng.chance(0.5) { cap } else { 0 }
+  (existing, Options { max_red, first_seed: rng.below(1_000_000) })
+}
+
+fn random_side_road(edit rng: random.Rng, phases: [Int]) -> Waiter {
+  Waiter { phases, extra: F64(rng.below(20)) / 20.0 }
+}
+
+fn Waiter.least_limit(self, plan: Plan) -> Int { @delay(plan).ceil().to_int_clamped() }
+
+// The main road may have any of the phases, and each of the others has a side road.
+fn expect_limits_kept_and_used(seed: Int, phase_count: Size, most_spare: Int) {
+  var rng = random.stream(seed, phase_count)
+  (existing, options) = random_junction(edit rng, phase_count, most_spare)
+  main_phase = rng.below(phase_count)
+  var roads: List<Waiter> = [Waiter { phases: [main_phase], share: F64(rng.between(1, 10)) }]
+  var approaches: List<Approach> = [main_road], best = greens_of(existing)[main_phase]
+  for at, phase in existing.junctions[0].phases {
+    if at == main_phase { continue }
+    road = random_side_road(edit rng, [at])
+    leeway = rng.between(0, phase.green - phase.min_green + 1)
+    approaches.push(side_road(road.least_limit(existing) + leeway))
+    roads.push(road)
+
+    spare = min(leeway, phase.green - phase.min_green)
+    under_cap = options.max_red - (existing.cycle - phase.green - phase.clearance)
+    best += if options.max_red == 0 { spare } else { min(spare, under_cap) }
+  }
+
+  with Simulator = Waits { roads } {
+    outcome = tune(existing, approaches, options)
+    expect outcome.report.approaches.all(shown => not shown.is_over_limit)
+    expect best - 2 <= greens_of(outcome.challenger)[main_phase] <= best
+  }
+}
+
+test "at any junction, steady side roads keep their limits, and the main road gets the rest" {
+  expect_limits_kept_and_used(each(0..200), each(2..=6), most_spare: each(2, 30))
+}
+
+test "steady side roads keep their limits, however many phases there are" {
+  (phase_count, draws) = each((8, 20), (12, 20), (40, 5), (250, 1))
+  expect_limits_kept_and_used(each(0..draws), phase_count, most_spare: 30)
+}
+
+test "steady side roads keep the limits that our plan meets, whatever phases and traffic they have" {
+  var rng = random.new(each(0..1000))
+  phase_count = rng.between(3, 8)
+  (existing, options) = random_junction(edit rng, phase_count, most_spare: 30)
+  var roads: List<Waiter> = [Waiter { phases: [rng.below(phase_count)], share: 4.0 }]
+  var approaches: List<Approach> = [main_road], met = List<Int>()
+  for at in 1..=rng.between(1, 8) {
+    first = rng.below(phase_count)
+    phases = List.filled_by(rng.between(1, phase_count - 1), next => (first + next) % phase_count)
+    road = random_side_road(edit rng, phases)
+    leeway = if rng.chance(0.1) { -rng.between(1, 20) } else { rng.below(4) }
+    if leeway >= 0 { met.push(at) }
+
+    limit = road.least_limit(existing) + leeway
+    approaches.push(Approach { road: :side(limit), vehicles_per_hour: 300 * rng.below(8) })
+    roads.push(road)
+  }
+
+  with Simulator = Waits { roads } {
+    shown = tune(existing, approaches, options).report.approaches
+    expect met.all(at => not shown[at].is_over_limit)
+  }
+}
+
 fn cycles_from(min_cycle: Int, max_cycle: Int, cycle_step: Int = 0) -> Options {
   Options { min_cycle, max_cycle, cycle_step }
 }
