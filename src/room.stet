@@ -10,6 +10,10 @@ const rounding_room = 0.5
 // only has to strike one side road.
 const standard_errors = 3.5
 
+// The search misses its aim either way, so making up every shortfall would leave too much room on
+// average. A road is only trimmed back to this many.
+const least_standard_errors = 2.5
+
 // This many rounds are enough to measure how much a delay varies.
 const max_remembered = 50
 
@@ -20,13 +24,15 @@ pub type Room {
   // The standard error, as a share of the delay's standard deviation.
   error_share: F64,
   // Older rounds are forgotten, or the search's early strides would count as noise.
-  remembered_rounds: Int,
+  pub readonly remembered_rounds: Size,
   recent_delays: List<F64>,
 }
 
 // The search places the challenger by an average over its last rounds, and the confirmation tests
 // an average over other seeds. So the error that matters is that of the gap between the two.
 pub fn Room.new(averaged_rounds: Int, confirmation_seeds: Int) -> Room {
+  proved require averaged_rounds >= 1
+
   error_share = (1.0 / F64(averaged_rounds) + 1.0 / F64(confirmation_seeds)).sqrt()
   remembered_rounds = min(averaged_rounds, max_remembered)
   Room { seconds: rounding_room, error_share, remembered_rounds, recent_delays: [] }
@@ -40,6 +46,9 @@ pub fn Room.learn(edit self, delay: F64) {
   @spread = standard_deviation(without_furthest(@recent_delays))
   @seconds = rounding_room + standard_errors * @error_share * @spread
 }
+
+// The room that's insisted on, once the greens are whole seconds.
+pub fn Room.least_seconds(self) -> F64 { least_standard_errors * @error_share * @spread }
 
 // The average of the latest delays, in seconds.
 pub fn Room.usual_delay(self) -> F64 { mean(without_furthest(@recent_delays)) }

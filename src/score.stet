@@ -91,27 +91,6 @@ pub fn Scorer.learn(edit self, trial: Trial) {
   }
 }
 
-// Returns how far to move from a trial's candidate toward its baseline, from 0 to 1, to bring each
-// side road to its target. The latest rounds' plans lay about a quarter of that way.
-pub fn Scorer.retreat(self, trial: Trial) -> F64 {
-  proved require covers(trial, @approaches.size)
-
-  var share = 0.0
-  for at, approach in @approaches {
-    :side(limit) = approach.road else continue
-    rise = F64(trial.candidate[at] - trial.baseline[at]) / 1000.0
-    if rise <= 0.0 { continue }
-
-    // One run is exact for a steady road, and the usual delay keeps a noisy road's run in bounds.
-    usual = @rooms[at].usual_delay()
-    seconds = min(max(F64(trial.candidate[at]) / 1000.0, usual + rise / 4.0), usual + rise)
-    target = F64(limit) - @rooms[at].seconds
-    share = max(share, (seconds - target) / rise)
-  }
-
-  min(share, 1.0)
-}
-
 // A noisy road is over its target in many runs, even if it's well under on average. A price that
 // stopped at zero would keep those rises and forget the falls, and hold the road far too low. A
 // steadier road keeps nearly all of its penalty, which guards it as the other timings move.

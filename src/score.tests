@@ -61,28 +61,3 @@ test "a target is lowered by a delay that varies with the seed, and not by the n
   expect noisy.score([200_000, 49_500]) > 162.375
   expect nudged.score([200_000, 49_500]) == 162.375
 }
-
-// The side road has been steady at this delay, and then has these two in one trial.
-fn retreat_after(usual: Milliseconds, baseline: Milliseconds, candidate: Milliseconds) -> F64 {
-  var steady = scorer()
-  for _ in 0..5 {
-    steady.learn(Trial { seed: 0, baseline: [0, usual], candidate: [0, usual] })
-  }
-
-  steady.retreat(Trial { seed: 0, baseline: [0, baseline], candidate: [0, candidate] })
-}
-
-test "a retreat goes as far as the target, and no further than the baseline" {
-  expect retreat_after(47_500, 45_500, 49_500) == 0.0
-  expect retreat_after(48_500, 46_500, 50_500) == 0.25
-  expect retreat_after(60_000, 58_000, 62_000) == 1.0
-}
-
-test "there's no retreat for a road that it wouldn't help" {
-  expect retreat_after(60_000, each(60_000, 62_000), 60_000) == 0.0
-}
-
-test "a seed's traffic neither causes a retreat nor hides the need for one" {
-  expect retreat_after(40_000, 86_000, 90_000) == 0.0
-  expect retreat_after(49_500, 16_000, 20_000) == 0.25
-}

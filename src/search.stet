@@ -17,7 +17,9 @@ import ./red_cap {
 }
 import ./room { Room }
 import ./score { Scorer }
+import ./slopes { Observation, are_about, greens_in }
 import ./trial { RunProblem, Simulator, run_trial, were_replies_good }
+import ./trim { trimmed }
 
 // The first round's nudges, as shares of the cycle. They shrink to half of this by the last round.
 const green_nudge = 0.04
@@ -25,6 +27,12 @@ const offset_nudge = 0.1
 
 // How many rounds the typical difference in score is averaged over.
 const memory_rounds = 10
+
+// The challenger is trimmed by what this many of the latest rounds showed.
+const observed_rounds = 200
+
+// Trimming compares every approach with every green, which would be slow on a longer road.
+const max_trimmed_junctions = 200
 
 // Returns a challenger with one of the `cycles`, each of which has to be able to meet `max_red`.
 // Round `n` uses the seed `first_seed + n`. The side roads are left enough room to pass a
@@ -73,31 +81,13 @@ pub fn search(
   var frame = existing.with_cycle(cycle_search.current())
   var center = rescaled(timings_of(existing), existing, frame, max_red)
   var average = center, gains = GainHistory.new(memory_rounds)
-
-  // A minimum or the cap can cut a nudge short on one side. The plans that are run then lean away
-  // from it, and the prices only know about those. This adds up the lean over the last quarter.
-  var lean = difference(center, center, frame)
+  var observations = List<Observation>()
   for round in 0..rounds {
     invariant is_safe_retiming(frame, existing) and cycles.has(frame.cycle)
     invariant Simulator.run.calls.size == 2 * round and were_replies_good(approaches.size)
+    invariant are_about(observations, existing, approaches.size)
 
     seed = first_seed + round
-
-    // If they leaned, the last round measures what the rest of the way would cost the side roads.
-    if round == rounds - 1 and round > first_averaged {
-      proof retiming_suits_cap(frame, existing, max_red)
-      bold = repair(average, frame, max_red)
-
-      // This is four times the average plan's lean, so that rounding doesn't hide a small one.
-      weight = 2.0 / F64(round - first_averaged)
-      wary = repair(moved(average, lean, weight, frame, max_red), frame, max_red)
-      if wary != bold {
-        share = scorer.retreat(run_trial(wary, bold, seed, approaches.size))
-        back = difference(timings_of(wary), timings_of(bold), frame)
-        return repair(moved(timings_of(bold), back, share, frame, max_red), frame, max_red)
-      }
-    }
-
     if cycle_search.pair(round) is some((shorter, longer)) {
       baseline = plan_at(shorter, center, frame, existing, max_red, cycle_search.scaling)
       candidate = plan_at(longer, center, frame, existing, max_red, cycle_search.scaling)
@@ -118,9 +108,9 @@ pub fn search(
       gain = scorer.gain(trial)
       scorer.learn(trial)
       cycle_search.record(trial, (frame.cycle, frame.cycle), round)
-      if round >= first_averaged {
-        lean = added(lean, difference(ahead, center, frame), 1.0, frame)
-        lean = added(lean, difference(behind, center, frame), 1.0, frame)
+      if rounds - round <= observed_rounds and existing.junctions.size <= max_trimmed_junctions {
+        seen = Observation { baseline: greens_in(baseline), candidate: greens_in(candidate), trial }
+        observations.push(seen)
       }
 
       if gains.weigh(gain) is some(strength) {
@@ -144,7 +134,9 @@ pub fn search(
   }
 
   proof retiming_suits_cap(frame, existing, max_red)
-  repair(average, frame, max_red)
+  challenger = repair(average, frame, max_red)
+  ours = repair(rescaled(timings_of(existing), existing, frame, max_red), frame, max_red)
+  trimmed(challenger, ours, existing, max_red, approaches, observations, room)
 }
 
 // Returns the plan that `center`, which is timed for `frame`, becomes at another cycle.
@@ -220,14 +212,7 @@ fn difference(left: [Timing], right: [Timing], existing: Plan) -> List<Timing> {
   proved require fits(left, existing) and fits(right, existing)
   claim fits(result, existing)
 
-  added(left, right, -1.0, existing)
-}
-
-fn added(start: [Timing], direction: [Timing], factor: F64, existing: Plan) -> List<Timing> {
-  proved require fits(start, existing) and fits(direction, existing)
-  claim fits(result, existing)
-
-  List.filled_by(existing.junctions.size, at => sum(start[at], direction[at], factor))
+  List.filled_by(existing.junctions.size, at => sum(left[at], right[at], -1.0))
 }
 
 fn sum(start: Timing, direction: Timing, factor: F64) -> Timing {

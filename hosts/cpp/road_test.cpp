@@ -303,10 +303,10 @@ uint64_t demo_hash(Options options) {
 
 // These only change when the search is meant to.
 void test_demo_road_is_pinned() {
-  const uint64_t at_fixed_cycle = 15837102456469031831u;
+  const uint64_t at_fixed_cycle = 4742467812004506551u;
   CHECK(demo_hash(default_options()) == at_fixed_cycle);
   CHECK(demo_hash({200, 150, 1, 120, 120, 0, 0}) == at_fixed_cycle);
-  CHECK(demo_hash({200, 150, 1, 60, 180, 5, 0}) == 10254874194132844606u);
+  CHECK(demo_hash({200, 150, 1, 60, 180, 5, 0}) == 9449089453620141258u);
 }
 
 }  // namespace
