@@ -1,7 +1,7 @@
 # Notes
 
 ## Open questions
-- Does rule 15 have to hold on a road of many junctions? It's only tested, and held on every single junction that was tried. With 2 to 7 junctions, about 1 tuning in 3,000 still ends just over, when today's delay is within a second of the limit. The verdict is then `over_limit`, and our plan is kept. For now, README.md lists that as a limit of the room.
+- Does rule 15 cover a side road that several phases serve? For now it's taken to, and that's tested. But at a junction with only a second or two to spare, the search may run too few different plans to tell which greens such a road depends on. README.md lists that as a limit.
 
 ## Rules that must always hold
 1. No plan that's tested or returned cuts a pedestrian minimum or changes a clearance time, whatever its cycle.
@@ -18,7 +18,7 @@
 12. With a cap, no plan in the search, and no challenger, has a red that's longer than `max_red`. A phase's red is its plan's cycle, less its own green and its own clearance time.
 13. The search leaves out cycles that can't meet the cap, and if none is left, the tuning is refused before any run.
 14. Ending a thread during a run ends only that thread, even if it's handling an error.
-15. By default, a steady side road, whose delay moves by a second for each second of green, ends within any limit that our plan meets.
+15. On a single junction with any number of phases, every steady side road, whose delay moves by a second for each second of green, ends within any limit that our plan meets. That's with the default options apart from the seed and the cap, and either no cap or one that our plan meets. On several junctions it's only an aim.
 
 ## Other rules
 - With `min_cycle`, `max_cycle` and `cycle_step` all 0, only our existing cycle is allowed. Otherwise a cycle is allowed if it's in that range, is a multiple of the step (0 means 1), and fits every junction's minimums and clearances.
@@ -36,7 +36,8 @@
 - The challenger has to meet a limit even if the existing plan breaks it, and still has to beat that plan. So one that only relieves the side road is reported, and not adopted.
 - The search holds a side road under its limit by about as much as it needs to pass confirmation, which is very little if its delay is steady. README.md has the rule.
 - One freak run, however large its delays, doesn't stall the search. Jams that recur are taken to be the plan's fault.
-- There's one challenger, the search's average over its last quarter, and it's confirmed once. If a minimum or the cap cut the nudges short, the last round measures that average, and it's moved back as far as the side roads need.
+- There's one challenger, the search's average over its last quarter with its greens trimmed, and it's confirmed once.
+- If trimming can't satisfy every side road, the limits that our plan meets come first. If it's still forecast to break one of those, it starts again from our own greens, with the challenger's cycle and offsets.
 - If the challenger is the existing plan, it's still measured, and the verdict is `same_plan`. Otherwise `over_limit` comes before `no_clear_gain`.
 - Seeds are consecutive from `first_seed`, which also seeds the nudges. So the same input and the same replies give the same outcome.
 - A run that fails, or that reports the wrong number of delays or one that isn't from 0 to 1,000,000 seconds, ends the tuning with no outcome. The range applies before a delay is rounded to milliseconds. A run is never skipped or retried, since that would favor plans that jam.

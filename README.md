@@ -2,7 +2,7 @@
 
 A library for C++ that tunes the cycle, green times and offsets of the signals along a road, using your own slow and noisy traffic simulator.
 
-1. **Search.** Each round nudges all the greens and offsets at once, runs that plan and its mirror image on one seed, and steps toward the better one (SPSA). Each proposal is repaired into legal whole seconds, and offsets wrap around the cycle. If you give a range of cycles, some rounds compare two cycles instead.
+1. **Search.** Each round nudges all the greens and offsets at once, runs that plan and its mirror image on one seed, and steps toward the better one (SPSA). Each proposal is repaired into legal whole seconds, and offsets wrap around the cycle. If you give a range of cycles, some rounds compare two cycles instead. At the end, the greens are trimmed to the side roads' limits.
 2. **Confirm.** The search's challenger and your existing plan, exactly as you gave it, are both run on seeds that the search never used.
 3. **Decide.** You keep your plan unless the challenger lowers the average vehicle's delay by more than the 95% margin of error, and every side road's average delay, plus its own margin, is within its limit. Either way, you get the challenger's gain or loss on each approach, and `challenger_margin`, the 95% margin of that approach's average delay under the challenger.
 
@@ -85,9 +85,9 @@ A cycle is allowed if it's in that range, is a multiple of the step, and is long
 - **A longer cycle makes pedestrians wait longer, which the delays don't show.** Set `max_cycle` with them in mind.
 - **A run must simulate the same span of traffic whatever the cycle is,** such as half an hour, and not a number of cycles. Otherwise the plans meet different traffic, and a short cycle can win just because its queues had less time to grow.
 - **The search may miss the best cycle.** It starts at the allowed cycle that's nearest to yours, or a shorter one if `max_red` is tight, and follows the delay downhill, so it can stop at a cycle that only suits the offsets it has found. It gains least if your cycle is already about right.
-- **A range can do worse than your own cycle,** and still be `adopted`. Allow for over 20% more delay than a tuning at your fixed cycle on up to about one road in twenty. It depends on the roads: slow/range_survey.sh finds 6 of its 500, the worst with 11.3 s against 7.9 s, and 247 where the range is better by as much. REVIEWS.md has a harder set, with 29 of 500.
+- **A range can do worse than your own cycle,** and still be `adopted`. Allow for over 20% more delay than a tuning at your fixed cycle on up to about one road in twenty. It depends on the roads: slow/range_survey.sh finds 6 of its 500, the worst with 11.3 s against 7.9 s, and 246 where the range is better by as much. REVIEWS.md has a harder set, with 29 of 500.
 - **Check for that with a second tuning** of your original plan, with `min_cycle`, `max_cycle` and `cycle_step` all 0. Keep the other options, including `first_seed`, so that both challengers are confirmed on the same seeds. If both are adopted, use the one with the lower `overall.challenger`, and if only one is, use that.
-- **Give it at least 200 rounds,** and 600 for 40 junctions. It takes no more runs than a fixed cycle: in the first three quarters of the search, one round in four compares a shorter cycle with a longer one, and the cycle then holds still. On 100 six-junction model roads, with cycles from 60 to 180 in steps of 5, the plans to use had 13.1 s of delay after 50 rounds, 9.4 s after 100, 8.8 s after 200 and 8.7 s after 400.
+- **Give it at least 200 rounds,** and 600 for 40 junctions. It takes no more runs than a fixed cycle: in the first three quarters of the search, one round in four compares a shorter cycle with a longer one, and the cycle then holds still. On 100 six-junction model roads, with cycles from 60 to 180 in steps of 5, the plans to use had 13.0 s of delay after 50 rounds, 9.4 s after 100, 8.8 s after 200 and 8.7 s after 400.
 - **Give the range that you'd really use, and the finest step.** A wider range makes longer strides. After 200 rounds, those roads had 9.2 s with a range of 1 to 600, and 9.8 s with a step of 30.
 - The search stops short of a cycle that takes a side road over its limit, by a few percent more if it started far away. If a side road was over its limit in more than a third of the latest runs at the cycle that it reached, it falls back to the nearest one it has lately tried where none was.
 
@@ -107,7 +107,7 @@ A phase's red is its plan's cycle, less its own green and its own clearance time
 
 - **A plan that you keep may still be over the cap.** Your own plan is measured exactly as you gave it, and is kept unless it's beaten on delay. So check the verdict. `outcome.challenger` always meets the cap, and the report shows what it would cost.
 - **A cap that no plan can meet is refused before any run.** Each phase needs its minimum plus its clearance, or the cycle less `max_red` if that's more, and a junction's needs have to fit in the cycle. So two phases need a cap of at least half the cycle, and three need two thirds. With a range, the search leaves out the cycles that can't meet the cap, and you're only refused if none can.
-- **With a tight cap, the search is likelier to miss the best cycle.** It starts at a cycle that's short enough for the greens to move, and for your plan's shares of green to meet the cap. If a shorter cycle loses with every green cut in proportion, it's tried again by cutting the greens that the cap had lengthened. Even so, with a cap of 60, the demo's road averages 16.1 s of delay over its range of cycles, but 11.3 s if only 80 is allowed. Narrow the range if you can.
+- **With a tight cap, the search is likelier to miss the best cycle.** It starts at a cycle that's short enough for the greens to move, and for your plan's shares of green to meet the cap. If a shorter cycle loses with every green cut in proportion, it's tried again by cutting the greens that the cap had lengthened. Even so, with a cap of 60, the demo's road averages 16.1 s of delay over its range of cycles, but 11.2 s if only 80 is allowed. Narrow the range if you can.
 
 ## Room under a limit
 
@@ -115,16 +115,38 @@ The search aims each side road under its limit by half a second, since greens ar
 
     room = 0.5 + 3.5 × s × √(4 / rounds + 1 / confirmation_seeds)
 
-Here `s` is the standard deviation of that road's delay over the latest rounds: a quarter of `rounds`, up to 50, with the most extreme one left out. With the defaults, the room is 0.5 + 0.57 × `s`. Near a minimum green or the cap, the search's last round measures the challenger, which is then moved back if it takes up that room.
+Here `s` is the standard deviation of that road's delay over the latest rounds: a quarter of `rounds`, up to 50, with the most extreme one left out. With the defaults, the room is 0.5 + 0.57 × `s`.
+
+The search only gets near that aim, so the challenger is then **trimmed**, which takes no runs. The latest 200 rounds show which greens each road's delay depends on, and that gives a forecast for the challenger's whole-second greens. Seconds are moved between a junction's phases until each side road is forecast to have at least this much room:
+
+    least room = 2.5 × s × √(4 / rounds + 1 / confirmation_seeds)
+
+Here `s` leaves out what the greens explain. So a steady road, which has no noise and whose delay moves by a second for each second of green, may end right at its limit. On a single junction with any number of phases, it ends within any limit that your plan meets, given the default options and either no cap or one that your plan meets. On several junctions, that's only an aim. If every road's delay is a straight line in the greens, with no noise, the seconds that the limits leave over also go wherever they save the most delay.
 
 The room is an estimate, so it can cost you a gain, but confirmation still decides what's adopted. It falls short in these ways:
 
 - If a limit is closer to today's delay than the room, the search takes green from the main road, and the challenger can be worse than your plan. A delay whose standard deviation is a tenth of itself gets about 6% plus the half second. Loosen that limit, or use more rounds and seeds.
-- It's sometimes too little, and the verdict is `over_limit`. That happened on about 1 model road in 30 with limits 3% or 10% above today's delays. It's likelier with a short search, or where a second of green moves the delay by much more than a second. Steady roads whose delay moves by no more than the green does were never over on a single junction, and in about 1 tuning in 3,000 on 2 to 7 junctions.
+- It's sometimes too little, and the verdict is `over_limit`. The next section says how often. It's likelier with a short search, or a delay that curves sharply.
+- Trimming can't help a road unless the trials show which greens it depends on. Heavy noise or a freak run can hide that, and so can a junction with only a second or two to spare, if several phases serve the road. A road of over 200 junctions isn't trimmed.
 - Below about ten confirmation seeds, the margin grows faster than the room, so expect more `over_limit` on noisy roads.
 - The search can stop short of its aim, by up to about half the room again, if the main road gains little from the side road's green. With several junctions, it can miss a very noisy road's aim by as much either way.
-- The search's own moves count as variation, so a steady road gets a little more than its half second, and more again with few rounds or seeds.
+- The search's own moves count as variation, so a steady road is aimed a little more than half a second under its limit, and more again with few rounds or seeds.
 - A jam that came only once in the latest rounds adds no room, though it may come again in confirmation. Several add much more than a plan that avoids them needs, though a delay counts as at most twice its limit.
+
+## When a tuning ends `over_limit`
+
+slow/limit_survey.sh tunes 1,000 roads of four junctions for each figure below, with the default options. These ended `over_limit`:
+
+| Phases at each junction | Steady roads, with drawn limits that today's plan meets | Model roads, with limits 10% above today's delays |
+|-|-|-|
+| 2 | none | 0.3% |
+| 3 | none | 0.7% |
+| 4 | none | 4.3% |
+
+Any one side road can cost the tuning, so allow for more on a longer road. You keep your plan, and `is_over_limit` says which roads were flagged. Then:
+
+- **Tune again, with `first_seed` set to the outcome's `next_seed`.** Of the survey's 53 tunings that ended `over_limit`, 48 were adopted the second time.
+- **If the same road is flagged again, compare its limit with its `delay.existing`.** If there's less between them than the room, the limit may leave nothing to gain. Loosen it if you can, or raise `rounds` and `confirmation_seeds`, which shrinks the room and the margin.
 
 ## What's proved
 
@@ -150,7 +172,8 @@ What's proved of delays is about the confirmation trials, in whole milliseconds,
 - That the search stops short of a cycle that takes a side road over its limit. It's proved that a flagged challenger isn't adopted.
 - That a range which allows only your cycle gives the runs and outcome of a fixed cycle.
 - That the search goes right up to `max_red` where that helps, and clears a jam that a shorter cycle within the cap would clear.
-- How the search uses its trials: that it scores the two plans of one seed against each other, keeps about the room that each side road needs, however noisy it is, holds a steady one within its limit near a minimum green or the cap, gets past a freak run, usually stops short of plans that keep jamming, averages its last quarter, and repeats for the same seed.
+- How the search uses its trials: that it scores the two plans of one seed against each other, keeps about the room that each side road needs, however noisy it is, gets past a freak run, usually stops short of plans that keep jamming, averages its last quarter, and repeats for the same seed.
+- That trimming brings a steady side road within its limit, and leaves the main road the rest of the green. The tests draw single junctions of 2 to 250 phases. It's proved that the trimmed plan keeps its minimums, clearances, cycle and cap.
 - That a repaired plan is close to its proposal, that offsets wrap the right way, and that greens and lags are scaled with the cycle.
 - That a margin gives 95% confidence, if the noise is roughly bell-shaped. The claims share the code's values of Student's t, which are only proved to be from 1.96 to 12.706. Tests check those by integration, and the margins on simulated noise.
 - That the report's rounding is small. It agrees with a separate, plain version to a ten-millionth of a second.
