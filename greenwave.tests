@@ -626,9 +626,10 @@ test "steady side roads keep their limits, however many phases there are" {
 }
 
 test "steady side roads keep the limits that our plan meets, whatever phases and traffic they have" {
+  set_time_limit(120s)
   var rng = random.new(each(0..1000))
-  phase_count = rng.between(3, 8)
-  (existing, options) = random_junction(edit rng, phase_count, most_spare: 30)
+  phase_count = rng.between(3, 10)
+  (existing, options) = random_junction(edit rng, phase_count, most_spare: each(1, 2, 30))
   var roads: List<Waiter> = [Waiter { phases: [rng.below(phase_count)], share: 4.0 }]
   var approaches: List<Approach> = [main_road], met = List<Int>()
   for at in 1..=rng.between(1, 8) {
