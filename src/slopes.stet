@@ -9,9 +9,10 @@ import ./trial { Trial, covers }
 // A green only counts if it explains this many times what chance would. That's four standard
 // errors, so noise seldom passes for a slope.
 const least_evidence = 16.0
+const slight_evidence = 0.01
 
-// A road that one phase serves takes one step, and a road that several serve takes a few for each.
-const max_steps = 200
+// A road that one phase serves takes one step, but one that several serve can take hundreds.
+const max_steps = 5000
 
 // A number for each phase of each junction.
 pub type PerPhase = List<List<F64>>
@@ -45,10 +46,30 @@ pub data Fit {
   is_exact: Bool,
 }
 
-// Fits the changes in one approach's delay, from each trial's baseline to its candidate. Each step
-// picks the green that best explains what's left of them (matching pursuit). So a steady road's
-// phase is found even if there are more phases than trials.
+// Fits the changes in one approach's delay, from each trial's baseline to its candidate.
 pub fn fit(approach: Size, observations: [Observation], plan: Plan, approach_count: Size) -> Fit {
+  proved require are_about(observations, plan, approach_count) and approach < approach_count
+  claim has_shape(result.slopes, plan)
+
+  wary = pursue(least_evidence, approach, observations, plan, approach_count)
+  [junction] = plan.junctions else return wary
+  if wary.is_exact or observations.size < 4 * junction.phases.size { return wary }
+
+  // With few seconds to spare, greens move together, and no one of them may explain much. But with
+  // this many trials, a fit that ends up exact isn't chance, however weak its steps were.
+  close = pursue(slight_evidence, approach, observations, plan, approach_count)
+  if close.is_exact { close } else { wary }
+}
+
+// Each step picks the green that best explains what's left of the changes (matching pursuit). So a
+// steady road's phase is found even if there are more phases than trials.
+fn pursue(
+  evidence: F64,
+  approach: Size,
+  observations: [Observation],
+  plan: Plan,
+  approach_count: Size,
+) -> Fit {
   proved require are_about(observations, plan, approach_count) and approach < approach_count
   claim has_shape(result.slopes, plan)
 
@@ -58,7 +79,8 @@ pub fn fit(approach: Size, observations: [Observation], plan: Plan, approach_cou
   })
 
   for _ in 0..max_steps {
-    (at, phase, slope) = best_slope(changes, observations, plan, approach_count) else break
+    (at, phase, slope) =
+      best_slope(evidence, changes, observations, plan, approach_count) else break
     slopes[at][phase] += slope
     for round, seen in observations {
       changes[round] -= slope * (seen.candidate[at][phase] - seen.baseline[at][phase])
@@ -70,6 +92,7 @@ pub fn fit(approach: Size, observations: [Observation], plan: Plan, approach_cou
 
 // Returns the junction and phase whose green best explains the changes, and its slope.
 fn best_slope(
+  evidence: F64,
   changes: [F64],
   observations: [Observation],
   plan: Plan,
@@ -85,7 +108,7 @@ fn best_slope(
   if unexplained < 1e-6 { return none }
 
   var best: (Size, Size, F64)? = none
-  var most_explained = unexplained * least_evidence / (least_evidence + F64(changes.size - 1))
+  var most_explained = unexplained * evidence / (evidence + F64(changes.size - 1))
   for at, junction in plan.junctions {
     for phase in 0..junction.phases.size {
       var product = 0.0, square = 0.0
