@@ -312,6 +312,12 @@ void test_demo_road_is_pinned() {
 }  // namespace
 
 int main() {
+  // This is slow, so it has a script of its own.
+  if (COMPARES_CYCLES) {
+    test_tuned_cycles();
+    return 0;
+  }
+
   // These are the slowest, so they run beside the rest.
   std::thread tight[] = {std::thread(test_tight_limits, 3, 50, 18.0),
                          std::thread(test_tight_limits, 10, 55, 16.0),
@@ -326,6 +332,5 @@ int main() {
     test_extremes(5'000, 30, tunes_cycle);
     test_extremes(4, 1'000'000, tunes_cycle);
   }
-  test_tuned_cycles();
   for (auto &thread : tight) thread.join();
 }
