@@ -121,13 +121,13 @@ The search only gets near that aim, so the challenger is then **trimmed**, which
 
     least room = 2.5 × s × √(4 / rounds + 1 / confirmation_seeds)
 
-Here `s` leaves out what the greens explain. So a steady road, which has no noise and whose delay moves by a second for each second of green, may end right at its limit. On a single junction with any number of phases, it ends within any limit that your plan meets, given the default options and either no cap or one that your plan meets. On several junctions, that's only an aim. If every road's delay is a straight line in the greens, with no noise, the seconds that the limits leave over also go wherever they save the most delay.
+Here `s` leaves out what the greens explain. So a steady road, which has no noise and whose delay moves by a second for each second of green, may end right at its limit. On a single junction with any number of phases, a steady road that one phase serves ends within any limit that your plan meets, given the default options and either no cap or one that your plan meets. On several junctions, that's only an aim. If every road's delay is a straight line in the greens, with no noise, the seconds that the limits leave over also go wherever they save the most delay.
 
 The room is an estimate, so it can cost you a gain, but confirmation still decides what's adopted. It falls short in these ways:
 
 - If a limit is closer to today's delay than the room, the search takes green from the main road, and the challenger can be worse than your plan. A delay whose standard deviation is a tenth of itself gets about 6% plus the half second. Loosen that limit, or use more rounds and seeds.
 - It's sometimes too little, and the verdict is `over_limit`. The next section says how often. It's likelier with a short search, or a delay that curves sharply.
-- Trimming can't help a road unless the trials show which greens it depends on. Heavy noise or a freak run can hide that, and so can a junction with only a second or two to spare, if several phases serve the road. A road of over 200 junctions isn't trimmed.
+- Trimming can't help a road unless the trials show which greens it depends on. Heavy noise or a freak run can hide that, and so can a junction with only a second or two to spare, if several phases serve the road. Even a steady road of that kind ended over its limit in up to 1 tuning in 30,000. A road of over 200 junctions isn't trimmed.
 - Below about ten confirmation seeds, the margin grows faster than the room, so expect more `over_limit` on noisy roads.
 - The search can stop short of its aim, by up to about half the room again, if the main road gains little from the side road's green. With several junctions, it can miss a very noisy road's aim by as much either way.
 - The search's own moves count as variation, so a steady road is aimed a little more than half a second under its limit, and more again with few rounds or seeds.
