@@ -85,7 +85,7 @@ A cycle is allowed if it's in that range, is a multiple of the step, and is long
 - **A longer cycle makes pedestrians wait longer, which the delays don't show.** Set `max_cycle` with them in mind.
 - **A run must simulate the same span of traffic whatever the cycle is,** such as half an hour, and not a number of cycles. Otherwise the plans meet different traffic, and a short cycle can win just because its queues had less time to grow.
 - **The search may miss the best cycle.** It starts at the allowed cycle that's nearest to yours, or a shorter one if `max_red` is tight, and follows the delay downhill, so it can stop at a cycle that only suits the offsets it has found. It gains least if your cycle is already about right.
-- **A range can do worse than your own cycle,** and still be `adopted`. Allow for over 20% more delay than a tuning at your fixed cycle on up to about one road in twenty. It depends on the roads: slow/range_survey.sh finds 6 of its 500, the worst with 11.3 s against 7.9 s, and 246 where the range is better by as much. REVIEWS.md has a harder set, with 29 of 500.
+- **A range can do worse than your own cycle,** and still be `adopted`. Allow for over 20% more delay than a tuning at your fixed cycle on up to about one road in twenty. It depends on the roads: slow/range_survey.sh finds 6 of its 500, the worst with 11.3 s against 7.9 s, and 246 where the range is better by as much.
 - **Check for that with a second tuning** of your original plan, with `min_cycle`, `max_cycle` and `cycle_step` all 0. Keep the other options, including `first_seed`, so that both challengers are confirmed on the same seeds. If both are adopted, use the one with the lower `overall.challenger`, and if only one is, use that.
 - **Give it at least 200 rounds,** and 600 for 40 junctions. It takes no more runs than a fixed cycle: in the first three quarters of the search, one round in four compares a shorter cycle with a longer one, and the cycle then holds still. On 100 six-junction model roads, with cycles from 60 to 180 in steps of 5, the plans to use had 13.0 s of delay after 50 rounds, 9.4 s after 100, 8.8 s after 200 and 8.7 s after 400.
 - **Give the range that you'd really use, and the finest step.** A wider range makes longer strides. After 200 rounds, those roads had 9.2 s with a range of 1 to 600, and 9.8 s with a step of 30.
