@@ -1,5 +1,6 @@
 import random
 import ./src/plan { Junction, Phase }
+import ./src/report { Verdict }
 import ./src/samples { FakeRoad, approaches_of, even_plan, junction }
 import ./src/trial { Reply }
 
@@ -729,6 +730,7 @@ test "a bad range of cycles is explained, and nothing is run" {
     (cycles_from(60, 120, 601), bad_step),
     (cycles_from(0, 0, 5), bad_min),
     (cycles_from(61, 64, 5), none_allowed),
+    (Options { ..cycles_from(61, 64, 5), max_red: 10 }, none_allowed),
   )
 
   expect refusal(one_junction(90), 50, options) == message
@@ -1182,5 +1184,61 @@ test "on any busy junction, with any cap, the challenger is near the best plan w
   least = least_delay(queues, options)
   with Simulator = take queues {
     expect tune(existing, approaches, options).report.overall.challenger < 1.5 * least
+  }
+}
+
+test "a steady side road is trimmed to exactly its limit"
+    with Simulator = SteadyRoad { extra: 1.0 } {
+  outcome = tune(one_junction(120), [main_road, side_road(95)], Options {})
+  expect outcome.report.verdict == :adopted and greens_of(outcome.challenger) == [94, 16]
+  expect outcome.report.overall.existing == 63.5 and outcome.report.overall.challenger == 37.5
+
+  side = outcome.report.approaches[1]
+  expect side.delay.existing == 56.0 and side.delay.challenger == 95.0 and not side.is_over_limit
+  expect plans_run()[398..400].map(plan => greens_of(plan)[0]) == [91, 95]
+}
+
+test "a road of 200 junctions is trimmed, and a longer one isn't"
+    with Simulator = SteadyRoad { extra: 1.0 } {
+  (count, greens, delay) = each((200, (94, 94), "37.500"), (201, (48, 67), "61.470"))
+  existing = Plan { cycle: 120, junctions: List.filled(count, even_junction(120)) }
+  outcome = tune(existing, existing.junctions.flat_map(_ => [main_road, side_road(95)]), Options {})
+
+  found = outcome.challenger.junctions.map(signal => signal.phases[0].green).sorted()
+  expect (found[0], found[count - 1]) == greens
+  expect outcome.report.verdict == :adopted and outcome.report.overall.existing == 63.5
+  expect outcome.report.overall.challenger.to_fixed(3) == delay
+}
+
+test "a search of one round stays at the cycle that's nearest to ours, or the shorter of two"
+    with Simulator = ByCycle { delays: share_of_cycle(_, 0.25) } {
+  outcome = tune(one_junction(90), [main_road], Options { ..cycles_from(60, 180, 20), rounds: 1 })
+
+  expect outcome.report.verdict == :adopted and outcome.challenger == one_junction(80)
+  expect Simulator.run.calls.size == 302 and outcome.next_seed == 152
+  expect outcome.report.overall.existing == 22.5 and outcome.report.overall.challenger == 20.0
+}
+
+test "a challenger that only relieves a side road is reported, and not adopted"
+    with Simulator = SteadyRoad { extra: 0.0 } {
+  outcome = tune(one_junction(90), [main_road, side_road(30)], Options {})
+  expect outcome.report.verdict == :no_clear_gain and outcome.plan == one_junction(90)
+  expect greens_of(outcome.challenger) == [30, 50]
+
+  (overall, side) = (outcome.report.overall, outcome.report.approaches[1].delay)
+  expect side.existing == 40.0 and side.challenger == 30.0
+  expect overall.existing.to_fixed(3) == "48.333" and overall.challenger == 55.0
+}
+
+test "a limit applies to the delay in whole milliseconds, even on a road with no traffic" {
+  (delay, shown, verdict) =
+    each((45.0004, 45.0, Verdict.adopted), (45.0006, 45.001, Verdict.over_limit))
+  roads = [Waiter { phases: [0] }, Waiter { phases: [1], share: 0.0, extra: delay }]
+  empty_lane = Approach { road: :side(45), vehicles_per_hour: 0 }
+  with Simulator = Waits { roads } {
+    outcome = tune(one_junction(90), [main_road, empty_lane], Options {})
+    expect outcome.report.verdict == verdict
+    expect outcome.report.approaches[1].delay.challenger == shown
+    if verdict is :adopted { expect greens_of(outcome.plan) == [65, 15] }
   }
 }

@@ -153,6 +153,23 @@ void test_simulator_throws_while_an_error_is_handled() {
   }
 }
 
+void test_simulator_sees_no_error_that_its_caller_is_handling() {
+  int runs = 0;
+  auto simulate = [&](const Plan &plan, int64_t) {
+    runs++;
+    CHECK(!std::current_exception());
+    return std::vector<double>{90.0 - plan.junctions[0].phases[0].green};
+  };
+
+  try {
+    throw Error("an earlier error");
+  } catch (const Error &) {
+    auto error = std::current_exception();
+    tune({90, {{0, {{40, 15, 5}, {40, 15, 5}}}}}, {main_road(1500)}, simulate);
+    CHECK(runs == 700 && std::current_exception() == error);
+  }
+}
+
 void test_threads_keep_their_own_simulators() {
   std::vector<std::thread> threads;
   for (int64_t best : {25, 35, 45, 55}) {
@@ -245,6 +262,7 @@ int main() {
   test_max_red_option();
   test_simulator_throws();
   test_simulator_throws_while_an_error_is_handled();
+  test_simulator_sees_no_error_that_its_caller_is_handling();
   test_threads_keep_their_own_simulators();
   test_tuning_inside_a_run();
   test_approach_written_as_numbers();

@@ -278,8 +278,13 @@ void test_extremes(int junction_count, int64_t confirmation_seeds, bool tunes_cy
   check_safe(outcome.plan, existing, options);
 }
 
-// Tunes the demo's road, and returns a hash of every run and the outcome.
-uint64_t demo_hash(Options options) {
+struct HashedOutcome {
+  Outcome outcome;
+  uint64_t hash;
+};
+
+// Tunes the demo's road, and hashes every run and the outcome.
+HashedOutcome demo_hash(Options options) {
   uint64_t hash = 0;
   auto add = [&](int64_t number) { hash = hash * 1'000'003 + number; };
   auto simulate = [&](const Plan &plan, int64_t seed) {
@@ -298,15 +303,25 @@ uint64_t demo_hash(Options options) {
     }
   }
   CHECK(outcome.verdict == Verdict::adopted && outcome.next_seed == 351);
-  return hash;
+  return {outcome, hash};
 }
+
+int64_t milliseconds(double seconds) { return std::llround(1000 * seconds); }
 
 // These only change when the search is meant to.
 void test_demo_road_is_pinned() {
   const uint64_t at_fixed_cycle = 4742467812004506551u;
-  CHECK(demo_hash(default_options()) == at_fixed_cycle);
-  CHECK(demo_hash({200, 150, 1, 120, 120, 0, 0}) == at_fixed_cycle);
-  CHECK(demo_hash({200, 150, 1, 60, 180, 5, 0}) == 9449089453620141258u);
+  CHECK(demo_hash(default_options()).hash == at_fixed_cycle);
+  CHECK(demo_hash({200, 150, 1, 120, 120, 0, 0}).hash == at_fixed_cycle);
+  CHECK(demo_hash({200, 150, 1, 60, 180, 5, 0}).hash == 9449089453620141258u);
+
+  auto [capped, capped_hash] = demo_hash({200, 150, 1, 0, 0, 0, 85});
+  CHECK(capped_hash == 5995997846144884552u && milliseconds(capped.overall.existing) == 34'513);
+  CHECK(milliseconds(capped.overall.challenger) == 14'150);
+
+  auto [tight, tight_hash] = demo_hash({200, 150, 1, 60, 180, 5, 60});
+  CHECK(tight_hash == 1664407630636840161u && tight.plan.cycle == 75);
+  CHECK(milliseconds(tight.overall.challenger) == 18'258);
 }
 
 }  // namespace
