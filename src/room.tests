@@ -1,7 +1,8 @@
 fn room_after(delays: [F64], averaged_rounds: Int = 50, confirmation_seeds: Int = 150) -> F64 {
-  var room = Room.new(averaged_rounds, confirmation_seeds)
-  for delay in delays { room.learn(delay) }
-  room.seconds
+  rule = RoomRule.new(averaged_rounds, confirmation_seeds)
+  var recent = RecentDelays.new()
+  for delay in delays { recent.add(delay, rule.remembered_rounds) }
+  rule.room(recent.spread)
 }
 
 test "a steady delay gets half a second, however long it is" {

@@ -3,8 +3,8 @@
 must not panic
 
 import ./approach { Approach, are_usable, overall_delay }
-import ./room { Room }
-import ./trial { Milliseconds, Trial, covers }
+import ./room { RecentDelays, RoomRule, gridlock_cap }
+import ./trial { Milliseconds, Trial, covers, milliseconds_per_second }
 
 // A price rises by this much in a trial that's over the target by one standard deviation. In those
 // units, chance shakes a quiet road's price no more than a busy one's, and a steady road's price
@@ -27,13 +27,13 @@ pub type Scorer {
   pub readonly approaches: List<Approach>,
   penalty: F64,
   prices: List<F64>,
-  rooms: List<Room>,
+  room_rule: RoomRule,
+  recent: List<RecentDelays>,
 }
   claim are_usable(@approaches) and @prices.size == @approaches.size
-  claim @rooms.size == @approaches.size
+  claim @recent.size == @approaches.size
 
-// Each side road starts with its own copy of `room`.
-pub fn Scorer.new(approaches: [Approach], junction_count: Size, room: Room) -> Scorer {
+pub fn Scorer.new(approaches: [Approach], junction_count: Size, room_rule: RoomRule) -> Scorer {
   proved require are_usable(approaches)
   claim result.approaches == approaches
 
@@ -43,7 +43,8 @@ pub fn Scorer.new(approaches: [Approach], junction_count: Size, room: Room) -> S
     approaches,
     penalty: 0.5 / F64(junction_count),
     prices: List.filled(approaches.size, 0.0),
-    rooms: List.filled(approaches.size, room),
+    room_rule,
+    recent: List.filled(approaches.size, RecentDelays.new()),
   }
 }
 
@@ -53,11 +54,11 @@ pub fn Scorer.score(self, delays: [Milliseconds]) -> F64 {
   var score = overall_delay(@approaches, delays)
   for at, approach in @approaches {
     :side(limit) = approach.road else continue
-    target = F64(limit) - @rooms[at].seconds
+    target = F64(limit) - @room_rule.room(@recent[at].spread)
 
     // A negative price takes away more and more of the penalty, but never all of it.
     penalties = if @prices[at] < 0.0 { @prices[at].exp() } else { 1.0 + @prices[at] }
-    score += penalties * @penalty * max(F64(delays[at]) / 1000.0 - target, 0.0)
+    score += penalties * @penalty * max(F64(delays[at]) / milliseconds_per_second - target, 0.0)
   }
 
   score
@@ -80,11 +81,11 @@ pub fn Scorer.learn(edit self, trial: Trial) {
 
     // The two plans were nudged in opposite directions, which cancels out of their average. It's
     // capped so that gridlock can't set the price or the room for the rest of the search.
-    seconds = min(F64(trial.baseline[at] + trial.candidate[at]) / 2000.0, 2.0 * F64(limit))
-    @rooms[at].learn(seconds)
+    seconds = min(trial.average_delay(at) / milliseconds_per_second, gridlock_cap(F64(limit)))
+    @recent[at].add(seconds, @room_rule.remembered_rounds)
 
-    target = F64(limit) - @rooms[at].seconds
-    spread = @rooms[at].spread
+    spread = @recent[at].spread
+    target = F64(limit) - @room_rule.room(spread)
     step = price_step * (seconds - target) / (spread + least_spread)
     price = @prices[at] + step.clamp(-largest_price_step, largest_price_step)
     @prices[at] = max(price, least_price(spread, limit))

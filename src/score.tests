@@ -5,7 +5,7 @@ fn scorer() -> Scorer {
     Approach { road: :side(50), vehicles_per_hour: 300 },
   ]
 
-  Scorer.new(roads, 2, Room.new(50, 150))
+  Scorer.new(roads, 2, RoomRule.new(50, 150))
 }
 
 fn price_after(side_delays: [Milliseconds]) -> F64 {

@@ -15,7 +15,7 @@ import ./red_cap {
   RedCap, cycle_scaled_to_cap, cycle_with_room, meets_cap, raises_a_minimum, retiming_suits_cap,
   suits_cap,
 }
-import ./room { Room }
+import ./room { RoomRule }
 import ./score { Scorer }
 import ./slopes { Observation, are_about, greens_in }
 import ./trial { RunProblem, Simulator, run_trial, were_replies_good }
@@ -69,8 +69,9 @@ pub fn search(
 
   averaged_rounds = rounds.ceil_div(4)
   first_averaged = rounds - averaged_rounds
-  room = Room.new(averaged_rounds, confirmation_seeds)
-  var rng = random.new(first_seed), scorer = Scorer.new(approaches, existing.junctions.size, room)
+  room_rule = RoomRule.new(averaged_rounds, confirmation_seeds)
+  var rng = random.new(first_seed)
+  var scorer = Scorer.new(approaches, existing.junctions.size, room_rule)
 
   // At too long a cycle, the cap evens out the greens. The search would stall there, since it
   // couldn't move them to learn which road is short of green.
@@ -136,7 +137,7 @@ pub fn search(
   proof retiming_suits_cap(frame, existing, max_red)
   challenger = repair(average, frame, max_red)
   ours = repair(rescaled(timings_of(existing), existing, frame, max_red), frame, max_red)
-  trimmed(challenger, ours, existing, max_red, approaches, observations, room)
+  trimmed(challenger, ours, existing, max_red, approaches, observations, room_rule)
 }
 
 // Returns the plan that `center`, which is timed for `frame`, becomes at another cycle.

@@ -9,7 +9,15 @@ import ./trial { Trial, covers }
 // A green only counts if it explains this many times what chance would. That's four standard
 // errors, so noise seldom passes for a slope.
 const least_evidence = 16.0
+
+// With this many trials for each phase, far more than the slopes could be bent to match, an exact
+// fit isn't chance. So its steps need hardly any evidence.
+const ample_trials_per_phase = 4
 const slight_evidence = 0.01
+
+// Each delay is rounded, so the change between two can be a millisecond out. As much again is
+// allowed for slopes that were fitted to such changes.
+const rounding_milliseconds = 2.0
 
 // A road that one phase serves takes one step, but one that several serve can take hundreds.
 const max_steps = 5000
@@ -42,7 +50,7 @@ pub spec fn are_about(observations: [Observation], plan: Plan, approach_count: I
 pub data Fit {
   // The milliseconds of delay that each second of a green adds.
   slopes: PerPhase,
-  // Whether the slopes explain every trial, apart from its rounding to milliseconds.
+  // Whether the slopes explain the change in every trial, apart from its rounding.
   is_exact: Bool,
 }
 
@@ -53,10 +61,10 @@ pub fn fit(approach: Size, observations: [Observation], plan: Plan, approach_cou
 
   wary = pursue(least_evidence, approach, observations, plan, approach_count)
   [junction] = plan.junctions else return wary
-  if wary.is_exact or observations.size < 4 * junction.phases.size { return wary }
+  has_ample_trials = observations.size >= ample_trials_per_phase * junction.phases.size
+  if wary.is_exact or not has_ample_trials { return wary }
 
-  // With few seconds to spare, greens move together, and no one of them may explain much. But with
-  // this many trials, a fit that ends up exact isn't chance, however weak its steps were.
+  // With few seconds to spare, greens move together, and no one of them may explain much.
   close = pursue(slight_evidence, approach, observations, plan, approach_count)
   if close.is_exact { close } else { wary }
 }
@@ -87,8 +95,11 @@ fn pursue(
     }
   }
 
-  Fit { slopes, is_exact: changes.all(change => change.abs() < 2.0) }
+  Fit { slopes, is_exact: changes.all(is_only_rounding) }
 }
+
+// Returns whether a gap between a delay and its fit could be due to rounding alone.
+pub fn is_only_rounding(milliseconds: F64) -> Bool { milliseconds.abs() < rounding_milliseconds }
 
 // Returns the junction and phase whose green best explains the changes, and its slope.
 fn best_slope(

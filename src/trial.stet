@@ -22,8 +22,17 @@ pub const max_delay_seconds = 1_000_000
 // Delays are kept as whole milliseconds, so that their sums are exact.
 pub type Milliseconds = Int where 0 <= it <= max_delay_seconds * 1000
 
+pub const milliseconds_per_second = 1000.0
+
 // Each approach's delay under two plans, on one seed.
 pub data Trial { seed: Int, baseline: List<Milliseconds>, candidate: List<Milliseconds> }
+
+// Returns the average of an approach's two delays, in milliseconds.
+pub fn Trial.average_delay(self, at: Size) -> F64 {
+  proved require at < @baseline.size and at < @candidate.size
+
+  F64(@baseline[at] + @candidate[at]) / 2.0
+}
 
 // Why a run was of no use. A case's number is the seed.
 pub type RunProblem = stopped(Int) | wrong_delay_count(Int) | impossible_delay(Int)

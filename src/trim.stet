@@ -5,23 +5,11 @@
 must not panic
 
 import ./approach { Approach }
+import ./forecast { Forecast, are_for, forecasts_from }
 import ./plan { Junction, Plan, is_safe_junction, is_safe_retiming }
 import ./red_cap { RedCap, are_reds_capped, least_green, meets_cap }
-import ./room { Room }
-import ./slopes { Observation, PerPhase, are_about, effect_of, fit, greens_in, has_shape }
-
-// What's expected of one approach. Its delays are in milliseconds.
-type Forecast {
-  approach: Approach,
-  slopes: PerPhase,
-  // Whether the delay has followed the slopes to the millisecond, with no noise and no curve.
-  is_exact: Bool,
-  // The part of the delay that doesn't depend on the greens.
-  base: F64,
-  least_room: F64,
-  // The delay under our own greens.
-  today: F64,
-}
+import ./room { RoomRule }
+import ./slopes { Observation, are_about, greens_in }
 
 // How bad a plan is forecast to be, in milliseconds. Each field outranks those after it.
 type Cost {
@@ -29,17 +17,13 @@ type Cost {
   harm: F64 = 0.0,
   // How far they're over their limits less their least rooms.
   excess: F64 = 0.0,
-  // The delays, weighted by traffic. They only count if every forecast is exact, since the slopes
+  // The delays, weighted by traffic. They only count if every forecast is linear, since the slopes
   // of a delay that curves would lead far past the best greens.
   delay: F64 = 0.0,
 }
 
-spec fn are_for(forecasts: [Forecast], plan: Plan) -> Bool {
-  every forecast in forecasts { has_shape(forecast.slopes, plan) }
-}
-
 // `ours` is the existing plan, carried to the challenger's cycle and cap. The observations that
-// `room` remembers have to be at that cycle too.
+// `room_rule` remembers have to be at that cycle too.
 pub fn trimmed(
   challenger: Plan,
   ours: Plan,
@@ -47,7 +31,7 @@ pub fn trimmed(
   max_red: RedCap,
   approaches: [Approach],
   observations: [Observation],
-  room: Room,
+  room_rule: RoomRule,
 ) -> Plan {
   proved require is_safe_retiming(challenger, existing) and meets_cap(challenger, max_red)
   proved require is_safe_retiming(ours, existing) and meets_cap(ours, max_red)
@@ -57,7 +41,7 @@ pub fn trimmed(
   claim meets_cap(result, max_red)
 
   if observations.is_empty() { return challenger }
-  forecasts = forecasts_from(observations, approaches, ours, existing, room)
+  forecasts = forecasts_from(observations, approaches, ours, existing, room_rule)
   (plan, cost) = improved(challenger, existing, max_red, forecasts)
   if cost.harm == 0.0 { return plan }
 
@@ -67,46 +51,6 @@ pub fn trimmed(
   })
 
   improved(Plan { cycle: ours.cycle, junctions }, existing, max_red, forecasts).0
-}
-
-fn forecasts_from(
-  observations: [Observation],
-  approaches: [Approach],
-  ours: Plan,
-  existing: Plan,
-  room: Room,
-) -> List<Forecast> {
-  proved require are_about(observations, existing, approaches.size)
-  proved require is_safe_retiming(ours, existing)
-  claim are_for(result, existing)
-
-  var forecasts = List<Forecast>()
-  for at, approach in approaches {
-    found = fit(at, observations, existing, approaches.size)
-    bases = observations.last_items(room.remembered_rounds).map(seen => {
-      effects = effect_of(seen.baseline, found.slopes, existing)
-        + effect_of(seen.candidate, found.slopes, existing)
-      (F64(seen.trial.baseline[at] + seen.trial.candidate[at]) - effects) / 2.0
-    })
-
-    // A trial's two plans are mirror images, so a curve can cancel out of the change between them.
-    is_exact = found.is_exact and bases.all(each => (each - bases[0]).abs() < 2.0)
-    (base, least_room) = usual_and_room(bases, approach, copy room)
-    today = base + effect_of(greens_in(ours), found.slopes, existing)
-    forecasts.push(Forecast { approach, slopes: found.slopes, is_exact, base, least_room, today })
-  }
-
-  forecasts
-}
-
-// Only a side road has a limit to compare these with.
-fn usual_and_room(bases: [F64], approach: Approach, take room: Room) -> (F64, F64) {
-  :side(limit) = approach.road else return (0.0, 0.0)
-  least = bases.min() else return (0.0, 0.0)
-
-  // As in the search, gridlock is capped so that it can't set the room.
-  for base in bases { room.learn(min(base, least + 2000.0 * F64(limit)) / 1000.0) }
-  (1000.0 * room.usual_delay(), 1000.0 * room.least_seconds())
 }
 
 // Moves seconds between each junction's phases until no such move would lower the cost.
@@ -122,7 +66,7 @@ fn improved(
   claim meets_cap(result.0, max_red)
 
   greens = greens_in(plan)
-  var delays = forecasts.map(each => each.base + effect_of(greens, each.slopes, existing))
+  var delays = forecasts.map(each => each.delay(greens, existing))
   for at in 0..plan.junctions.size {
     improve(edit plan.junctions[at], at, existing, plan.cycle, max_red, forecasts, edit delays)
   }
@@ -178,17 +122,16 @@ fn improve(
 fn cost_of(delays: [F64], forecasts: [Forecast]) -> Cost {
   proved require delays.size == forecasts.size
 
-  is_exact = forecasts.all(forecast => forecast.is_exact)
+  are_all_linear = forecasts.all(forecast => forecast.is_linear)
   var cost = Cost {}
   for at, forecast in forecasts {
-    if is_exact {
-      cost.delay += F64(forecast.approach.vehicles_per_hour) * delays[at].round()
+    if are_all_linear {
+      cost.delay += F64(forecast.vehicles_per_hour) * delays[at].round()
     }
 
-    :side(seconds) = forecast.approach.road else continue
-    limit = 1000.0 * F64(seconds)
-    cost.excess += max((delays[at] + forecast.least_room).round() - limit, 0.0)
-    if forecast.today.round() <= limit { cost.harm += max(delays[at].round() - limit, 0.0) }
+    side = forecast.side else continue
+    cost.excess += max((delays[at] + side.least_room).round() - side.limit, 0.0)
+    if side.is_met_today { cost.harm += max(delays[at].round() - side.limit, 0.0) }
   }
 
   cost

@@ -25,7 +25,8 @@ fn trimmed_greens(
   approaches = [Approach { road: :main, vehicles_per_hour: 1500 }]
     + limits.map(limit => Approach { road: :side(limit), vehicles_per_hour: 300 })
   ours = plan_of([25, 25, 25, 25])
-  plan = trimmed(plan_of(greens), ours, ours, max_red, approaches, observations, Room.new(50, 150))
+  plan =
+    trimmed(plan_of(greens), ours, ours, max_red, approaches, observations, RoomRule.new(50, 150))
   plan.junctions[0].phases.map(phase => phase.green)
 }
 
@@ -43,7 +44,7 @@ fn curved(greens: [F64], extra: F64) -> List<F64> {
   delays
 }
 
-test "if every forecast is exact, side roads go right up to their limits, a minimum or the cap" {
+test "if every forecast is linear, side roads go right up to their limits, a minimum or the cap" {
   start: List<Int> = each([25, 25, 25, 25], [70, 10, 10, 10], [10, 10, 10, 70])
   expect trimmed_greens(start, [100, 105, 115], waits) == [55, 20, 15, 10]
   expect trimmed_greens([25, 25, 25, 25], [100, 105, 115], waits, max_red: 103) == [53, 20, 15, 12]
