@@ -42,7 +42,8 @@ pub fn Forecast.delay(self, greens: PerPhase, plan: Plan) -> F64 {
   if @side is some(side) { side.base + effect } else { effect }
 }
 
-// `today` is the existing plan, at the cycle of the observations that `room_rule` remembers.
+// `today` has the existing plan's greens, at the cycle of the observations that `room_rule`
+// remembers.
 pub fn forecasts_from(
   observations: [Observation],
   approaches: [Approach],

@@ -3,7 +3,8 @@
 must not panic
 
 import ./plan {
-  Junction, Phase, Plan, is_legal, is_legal_junction, is_safe_junction, is_safe_retiming,
+  Junction, Phase, Plan, has_time_for, is_legal, is_legal_junction, is_safe_junction,
+  is_safe_retiming,
 }
 import ./red_cap {
   RedCap, are_reds_capped, least_green, least_time, meets_cap, phases_fit, spare_time, suits_cap,
@@ -72,6 +73,25 @@ pub fn rescaled(
       greens: balanced_greens(greens, phases, to.cycle, max_red),
     }
   })
+}
+
+// Returns the plan that `proposal`, which is timed for `frame`, becomes at another cycle.
+pub fn plan_at(
+  cycle: Int,
+  proposal: [Timing],
+  frame: Plan,
+  existing: Plan,
+  max_red: RedCap,
+  scaling: Scaling = :cycle,
+) -> Plan {
+  proved require is_legal(existing) and is_safe_retiming(frame, existing) and fits(proposal, frame)
+  proved require cycle >= 1 and has_time_for(cycle, existing)
+  proved require suits_cap(cycle, existing, max_red)
+  claim result.cycle == cycle and is_safe_retiming(result, existing)
+  claim meets_cap(result, max_red)
+
+  other = existing.with_cycle(cycle)
+  repair(rescaled(proposal, frame, other, max_red, scaling), other, max_red)
 }
 
 // Returns a legal plan that's close to the proposal, with the rules of the existing plan and no red

@@ -10,7 +10,7 @@ import ./approach { Approach, are_usable }
 import ./cycle_search { CycleSearch }
 import ./gains { GainHistory }
 import ./plan { Plan, has_time_for, is_legal, is_safe_retiming }
-import ./proposal { Scaling, Timing, balanced_greens, fits, repair, rescaled, timings_of }
+import ./proposal { Timing, balanced_greens, fits, plan_at, repair, rescaled, timings_of }
 import ./red_cap {
   RedCap, cycle_scaled_to_cap, cycle_with_room, meets_cap, raises_a_minimum, retiming_suits_cap,
   suits_cap,
@@ -19,7 +19,7 @@ import ./room { RoomRule }
 import ./score { Scorer }
 import ./slopes { Observation, are_about, greens_in }
 import ./trial { RunProblem, Simulator, run_trial, were_replies_good }
-import ./trim { trimmed }
+import ./trim { is_short_enough_to_trim, trimmed }
 
 // The first round's nudges, as shares of the cycle. They shrink to half of this by the last round.
 const green_nudge = 0.04
@@ -30,9 +30,6 @@ const memory_rounds = 10
 
 // The challenger is trimmed by what this many of the latest rounds showed.
 const observed_rounds = 200
-
-// Trimming compares every approach with every green, which would be slow on a longer road.
-const max_trimmed_junctions = 200
 
 // Returns a challenger with one of the `cycles`, each of which has to be able to meet `max_red`.
 // Round `n` uses the seed `first_seed + n`. The side roads are left enough room to pass a
@@ -109,7 +106,7 @@ pub fn search(
       gain = scorer.gain(trial)
       scorer.learn(trial)
       cycle_search.record(trial, (frame.cycle, frame.cycle), round)
-      if rounds - round <= observed_rounds and existing.junctions.size <= max_trimmed_junctions {
+      if rounds - round <= observed_rounds and is_short_enough_to_trim(existing) {
         seen = Observation { baseline: greens_in(baseline), candidate: greens_in(candidate), trial }
         observations.push(seen)
       }
@@ -136,27 +133,8 @@ pub fn search(
 
   proof retiming_suits_cap(frame, existing, max_red)
   challenger = repair(average, frame, max_red)
-  ours = repair(rescaled(timings_of(existing), existing, frame, max_red), frame, max_red)
-  trimmed(challenger, ours, existing, max_red, approaches, observations, room_rule)
-}
-
-// Returns the plan that `center`, which is timed for `frame`, becomes at another cycle.
-fn plan_at(
-  cycle: Int,
-  center: [Timing],
-  frame: Plan,
-  existing: Plan,
-  max_red: RedCap,
-  scaling: Scaling,
-) -> Plan {
-  proved require is_legal(existing) and is_safe_retiming(frame, existing) and fits(center, frame)
-  proved require cycle >= 1 and has_time_for(cycle, existing)
-  proved require suits_cap(cycle, existing, max_red)
-  claim result.cycle == cycle and is_safe_retiming(result, existing)
-  claim meets_cap(result, max_red)
-
-  other = existing.with_cycle(cycle)
-  repair(rescaled(center, frame, other, max_red, scaling), other, max_red)
+  if not is_short_enough_to_trim(existing) { return challenger }
+  trimmed(challenger, existing, max_red, approaches, observations, room_rule)
 }
 
 // The more timings there are, the less one round says about each, so the shorter its step is.

@@ -6,14 +6,18 @@ must not panic
 
 import ./approach { Approach }
 import ./forecast { Forecast, are_for, forecasts_from }
-import ./plan { Junction, Plan, is_safe_junction, is_safe_retiming }
-import ./red_cap { RedCap, are_reds_capped, least_green, meets_cap }
+import ./plan { Junction, Plan, is_legal, is_safe_junction, is_safe_retiming }
+import ./proposal { plan_at, timings_of }
+import ./red_cap { RedCap, are_reds_capped, least_green, meets_cap, no_plan_is_ruled_out }
 import ./room { RoomRule }
 import ./slopes { Observation, are_about, greens_in }
 
+// Trimming compares every approach with every green, which would be slow on a longer road.
+const max_junctions = 200
+
 // How bad a plan is forecast to be, in milliseconds. Each field outranks those after it.
 type Cost {
-  // How far the side roads are over the limits that our own greens meet.
+  // How far the side roads are over the limits that the existing plan's greens meet.
   harm: F64 = 0.0,
   // How far they're over their limits less their least rooms.
   excess: F64 = 0.0,
@@ -22,60 +26,74 @@ type Cost {
   delay: F64 = 0.0,
 }
 
-// `ours` is the existing plan, carried to the challenger's cycle and cap. The observations that
-// `room_rule` remembers have to be at that cycle too.
+pub fn is_short_enough_to_trim(road: Plan) -> Bool { road.junctions.size <= max_junctions }
+
+// The observations that `room_rule` remembers have to be at the challenger's cycle.
 pub fn trimmed(
-  challenger: Plan,
-  ours: Plan,
+  take challenger: Plan,
   existing: Plan,
   max_red: RedCap,
   approaches: [Approach],
   observations: [Observation],
   room_rule: RoomRule,
 ) -> Plan {
-  proved require is_safe_retiming(challenger, existing) and meets_cap(challenger, max_red)
-  proved require is_safe_retiming(ours, existing) and meets_cap(ours, max_red)
-  proved require ours.cycle == challenger.cycle
+  proved require is_legal(existing) and is_safe_retiming(challenger, existing)
+  proved require meets_cap(challenger, max_red)
   proved require are_about(observations, existing, approaches.size)
+  claim result.cycle == old challenger.cycle and is_safe_retiming(result, existing)
+  claim meets_cap(result, max_red)
+
+  var fallback = with_existing_greens(challenger, existing, max_red)
+  forecasts = forecasts_from(observations, approaches, fallback, existing, room_rule)
+  cost = trim_each_junction(edit challenger, existing, max_red, forecasts)
+  if cost.harm == 0.0 { return challenger }
+
+  // Roads that share phases can block each other's moves. The fallback does no harm to start with.
+  _ = trim_each_junction(edit fallback, existing, max_red, forecasts)
+  fallback
+}
+
+// Returns the challenger's cycle and offsets, with the existing greens carried to that cycle and
+// the cap.
+fn with_existing_greens(challenger: Plan, existing: Plan, max_red: RedCap) -> Plan {
+  proved require is_legal(existing) and is_safe_retiming(challenger, existing)
+  proved require meets_cap(challenger, max_red)
   claim result.cycle == challenger.cycle and is_safe_retiming(result, existing)
   claim meets_cap(result, max_red)
 
-  if observations.is_empty() { return challenger }
-  forecasts = forecasts_from(observations, approaches, ours, existing, room_rule)
-  (plan, cost) = improved(challenger, existing, max_red, forecasts)
-  if cost.harm == 0.0 { return plan }
-
-  // Roads that share phases can block each other's moves. Our own greens do no harm to start with.
-  junctions = List.filled_by(ours.junctions.size, at => {
-    Junction { offset: challenger.junctions[at].offset, phases: ours.junctions[at].phases }
+  proof no_plan_is_ruled_out(challenger, existing, max_red)
+  carried = plan_at(challenger.cycle, timings_of(existing), existing, existing, max_red)
+  junctions = List.filled_by(carried.junctions.size, at => {
+    Junction { offset: challenger.junctions[at].offset, phases: carried.junctions[at].phases }
   })
 
-  improved(Plan { cycle: ours.cycle, junctions }, existing, max_red, forecasts).0
+  Plan { cycle: challenger.cycle, junctions }
 }
 
-// Moves seconds between each junction's phases until no such move would lower the cost.
-fn improved(
-  take plan: Plan,
+// Returns the cost that's left.
+fn trim_each_junction(
+  edit plan: Plan,
   existing: Plan,
   max_red: RedCap,
   forecasts: [Forecast],
-) -> (Plan, Cost) {
+) -> Cost {
   proved require is_safe_retiming(plan, existing) and meets_cap(plan, max_red)
   proved require are_for(forecasts, existing)
-  claim result.0.cycle == old plan.cycle and is_safe_retiming(result.0, existing)
-  claim meets_cap(result.0, max_red)
+  claim plan.cycle == old plan.cycle and is_safe_retiming(plan, existing)
+  claim meets_cap(plan, max_red)
 
   greens = greens_in(plan)
   var delays = forecasts.map(each => each.delay(greens, existing))
   for at in 0..plan.junctions.size {
-    improve(edit plan.junctions[at], at, existing, plan.cycle, max_red, forecasts, edit delays)
+    move_seconds(edit plan.junctions[at], at, existing, plan.cycle, max_red, forecasts, edit delays)
   }
 
-  (plan, cost_of(delays, forecasts))
+  cost_of(delays, forecasts)
 }
 
-// `at` is the junction's index, and `delays` is kept up to date with its greens.
-fn improve(
+// Moves seconds between a junction's phases until no such move would lower the cost. `at` is the
+// junction's index, and `delays` is kept up to date with its greens.
+fn move_seconds(
   edit junction: Junction,
   at: Size,
   existing: Plan,

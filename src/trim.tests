@@ -24,9 +24,9 @@ fn trimmed_greens(
 
   approaches = [Approach { road: :main, vehicles_per_hour: 1500 }]
     + limits.map(limit => Approach { road: :side(limit), vehicles_per_hour: 300 })
-  ours = plan_of([25, 25, 25, 25])
+  existing = plan_of([25, 25, 25, 25])
   plan =
-    trimmed(plan_of(greens), ours, ours, max_red, approaches, observations, RoomRule.new(50, 150))
+    trimmed(plan_of(greens), existing, max_red, approaches, observations, RoomRule.new(50, 150))
   plan.junctions[0].phases.map(phase => phase.green)
 }
 
