@@ -7,7 +7,6 @@ must not panic
 import ./approach { Approach, are_usable }
 import ./cycles { nearest }
 import ./gains { GainHistory }
-import ./proposal { Scaling }
 import ./trial { Milliseconds, Trial, covers }
 
 // One round in this many compares two cycles.
@@ -38,8 +37,6 @@ pub type CycleSearch {
   rounds: Int,
   // The cycle in seconds, which needn't be whole or allowed.
   position: F64,
-  // How the greens are carried to a shorter cycle.
-  pub readonly scaling: Scaling = :cycle,
   gains: GainHistory,
   late_runs: List<Run>,
 }
@@ -48,16 +45,15 @@ pub type CycleSearch {
 
 pub fn CycleSearch.new(
   allowed: [Int],
-  existing_cycle: Int,
+  start: Int,
   approaches: [Approach],
   rounds: Int,
 ) -> CycleSearch {
   proved require allowed.size > 0 and rounds >= 0 and are_usable(approaches)
   claim result.allowed == allowed and result.approaches == approaches
 
-  position = F64(nearest(allowed, F64(existing_cycle)))
   gains = GainHistory.new(memory_rounds)
-  CycleSearch { allowed, approaches, rounds, position, gains, late_runs: [] }
+  CycleSearch { allowed, approaches, rounds, position: F64(start), gains, late_runs: [] }
 }
 
 // The cycle at which to tune the greens and offsets.
@@ -81,17 +77,8 @@ pub fn CycleSearch.pair(self, round: Int) -> (Int, Int)? {
 
 // Takes in how much better the longer cycle scored. A step multiplies the cycle, since ten seconds
 // matter more to a short cycle than to a long one.
-pub fn CycleSearch.step(edit self, gain: F64, round: Int, is_cap_tight: Bool) {
+pub fn CycleSearch.step(edit self, gain: F64, round: Int) {
   claim @allowed == old @allowed and @approaches == old @approaches
-
-  // A tight cap can make a shorter cycle lose only for how its greens were scaled. So it then gets
-  // a second chance with the other scaling, which is kept while it wins, and costs no step if not.
-  if gain > 0.0 and @scaling is :spare_time {
-    @scaling = :cycle
-    return
-  }
-
-  if gain > 0.0 and is_cap_tight { @scaling = :spare_time }
 
   strength = @gains.weigh(gain) else return
   shortest = F64(@allowed[0])

@@ -9,6 +9,7 @@ import ./plan {
 import ./red_cap {
   RedCap, are_reds_capped, least_green, least_time, meets_cap, phases_fit, spare_time, suits_cap,
 }
+import ./scaling { Scaling }
 
 // A junction's times in seconds, which needn't be whole or legal. The offset isn't wrapped into the
 // cycle until it's repaired, so that offsets on either side of the cycle's end can be averaged.
@@ -29,13 +30,6 @@ pub fn timings_of(plan: Plan) -> List<Timing> {
   })
 }
 
-// What a green keeps its share of, when the cycle is shortened.
-pub type Scaling =
-  | cycle
-  // The time beyond the least greens. A green that the cap has lengthened is then the first to
-  // shrink, and one that it's holding back doesn't lose out as well.
-  | spare_time
-
 // Carries a proposal from one plan's cycle to another's. Each green, and each offset's lag behind
 // the first, keeps its share, and the greens are then balanced to fill the cycle.
 pub fn rescaled(
@@ -54,23 +48,10 @@ pub fn rescaled(
   ratio = F64(to.cycle) / F64(from.cycle)
   List.filled_by(proposal.size, at => {
     lag = proposal[at].offset - F64(from.junctions[0].offset)
-    own = from.junctions[at].phases
-    phases = to.junctions[at].phases
-    var greens = proposal[at].greens.map(green => green * ratio)
-
-    // A junction with no spare time has no shares of it to keep.
-    spare = spare_time(own, from.cycle, max_red)
-    if scaling is :spare_time and to.cycle < from.cycle and spare > 0 {
-      spare_ratio = F64(spare_time(phases, to.cycle, max_red)) / F64(spare)
-      greens = List.filled_by(phases.size, phase => {
-        extra = proposal[at].greens[phase] - F64(least_green(own[phase], from.cycle, max_red))
-        F64(least_green(phases[phase], to.cycle, max_red)) + extra * spare_ratio
-      })
-    }
-
+    greens = scaling.carried(proposal[at].greens, at, from, to, max_red)
     Timing {
       offset: F64(to.junctions[0].offset) + lag * ratio,
-      greens: balanced_greens(greens, phases, to.cycle, max_red),
+      greens: balanced_greens(greens, to.junctions[at].phases, to.cycle, max_red),
     }
   })
 }

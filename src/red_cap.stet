@@ -6,9 +6,6 @@ import ./plan { Phase, Plan, has_time_for, is_legal, is_safe_retiming }
 
 pub const longest_cap = 600
 
-// The search starts where the cap leaves at least this share of the cycle free to move.
-const free_share = 0.15
-
 // In whole seconds, where 0 means no cap.
 pub type RedCap = Int where 0 <= it <= longest_cap
 
@@ -77,48 +74,4 @@ pub fn can_meet_cap(existing: Plan, cycle: Int, max_red: RedCap) -> Bool {
 
   if max_red == 0 { return true }
   existing.junctions.all(junction => spare_time(junction.phases, cycle, max_red) >= 0)
-}
-
-// Returns whether the cap asks for more than some phase's minimum, at the plan's cycle.
-pub fn raises_a_minimum(plan: Plan, max_red: RedCap) -> Bool {
-  proved require is_legal(plan)
-
-  for junction in plan.junctions {
-    for phase in junction.phases {
-      if least_green(phase, plan.cycle, max_red) > phase.min_green { return true }
-    }
-  }
-
-  false
-}
-
-// Returns `wanted`, unless the cap leaves some junction's greens too little room to move there.
-// Then it returns the longest of the sorted `cycles` that has room, or else the shortest.
-pub fn cycle_with_room(wanted: Int, plan: Plan, cycles: [Int], max_red: RedCap) -> Int {
-  proved require cycles.size > 0
-
-  // Each phase takes the cycle less the cap, so the junction with the most has the least room.
-  var phase_count = 0
-  for junction in plan.junctions { phase_count = max(phase_count, junction.phases.size) }
-  longest = F64(phase_count) * F64(max_red) / (F64(phase_count - 1) + free_share)
-
-  if max_red == 0 or phase_count == 1 or F64(wanted) <= longest { return wanted }
-  cycles.last_where(cycle => F64(cycle) <= longest) else cycles[0]
-}
-
-// Returns the plan's own cycle if it meets the cap. Otherwise it returns the longest of the sorted
-// `cycles` at which its reds would, if they were scaled with the cycle, or else the shortest.
-pub fn cycle_scaled_to_cap(plan: Plan, cycles: [Int], max_red: RedCap) -> Int {
-  proved require is_legal(plan) and cycles.size > 0
-
-  var longest_red = 0
-  for junction in plan.junctions {
-    for phase in junction.phases {
-      longest_red = max(longest_red, plan.cycle - phase.green - phase.clearance)
-    }
-  }
-
-  if max_red == 0 or longest_red <= max_red { return plan.cycle }
-  scaled = i128(plan.cycle) * max_red / longest_red
-  cycles.last_where(cycle => cycle <= scaled) else cycles[0]
 }

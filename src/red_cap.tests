@@ -28,15 +28,3 @@ test "one phase's long minimum keeps another red, however short the cycle is" {
 test "a junction's only phase is never red" {
   expect can_meet_cap(Plan { cycle: 90, junctions: [junction(0, [85])] }, 600, 1)
 }
-
-// The plan has a cycle of 90, and its longest red is 75.
-test "a cycle is scaled down by its longest red, if that's over the cap" {
-  (max_red, cycle) = each((0, 90), (75, 90), (74, 80), (50, 60), (49, 50), (41, 50))
-  expect cycle_scaled_to_cap(two_junctions(), [50, 60, 80, 100], max_red) == cycle
-}
-
-// The plan has a junction of three phases, which a cap of 60 leaves no choice at a cycle of 90.
-test "a cycle is shortened until the cap leaves the greens room to move" {
-  (max_red, cycle) = each((0, 90), (65, 90), (64, 80), (60, 80), (57, 60), (30, 50))
-  expect cycle_with_room(90, two_junctions(), [50, 60, 80, 100], max_red) == cycle
-}

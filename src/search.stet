@@ -11,13 +11,12 @@ import ./cycle_search { CycleSearch }
 import ./gains { GainHistory }
 import ./plan { Plan, has_time_for, is_legal, is_safe_retiming }
 import ./proposal { Timing, balanced_greens, fits, plan_at, repair, rescaled, timings_of }
-import ./red_cap {
-  RedCap, cycle_scaled_to_cap, cycle_with_room, meets_cap, raises_a_minimum, retiming_suits_cap,
-  suits_cap,
-}
+import ./red_cap { RedCap, meets_cap, retiming_suits_cap, suits_cap }
 import ./room { RoomRule }
+import ./scaling { Scaling }
 import ./score { Scorer }
 import ./slopes { Observation, are_about, greens_in }
+import ./start_cycle { start_cycle }
 import ./trial { RunProblem, Simulator, run_trial, were_replies_good }
 import ./trim { is_short_enough_to_trim, trimmed }
 
@@ -70,9 +69,8 @@ pub fn search(
   var rng = random.new(first_seed)
   var scorer = Scorer.new(approaches, existing.junctions.size, room_rule)
 
-  // At too long a cycle, the cap evens out the greens. The search would stall there, since it
-  // couldn't move them to learn which road is short of green.
-  start = cycle_with_room(cycle_scaled_to_cap(existing, cycles, max_red), existing, cycles, max_red)
+  start = start_cycle(existing, cycles, max_red)
+  var scaling = Scaling.cycle
 
   // The cycle holds still for the last quarter, so the challenger's timings are tuned for it.
   var cycle_search = CycleSearch.new(cycles, start, approaches, first_averaged)
@@ -87,12 +85,13 @@ pub fn search(
 
     seed = first_seed + round
     if cycle_search.pair(round) is some((shorter, longer)) {
-      baseline = plan_at(shorter, center, frame, existing, max_red, cycle_search.scaling)
-      candidate = plan_at(longer, center, frame, existing, max_red, cycle_search.scaling)
+      baseline = plan_at(shorter, center, frame, existing, max_red, scaling)
+      candidate = plan_at(longer, center, frame, existing, max_red, scaling)
       trial = run_trial(baseline, candidate, seed, approaches.size)
 
       // The scorer learns nothing here, since these plans may be far from the center.
-      cycle_search.step(scorer.gain(trial), round, raises_a_minimum(frame, max_red))
+      gain = scorer.gain(trial)
+      if scaling.learn(gain, frame, max_red) { cycle_search.step(gain, round) }
       cycle_search.record(trial, (shorter, longer), round)
     } else {
       progress = F64(round) / F64(rounds)
@@ -121,7 +120,7 @@ pub fn search(
     cycle = cycle_search.current()
     if cycle != frame.cycle {
       previous = replace(edit frame, existing.with_cycle(cycle))
-      center = rescaled(center, previous, frame, max_red, cycle_search.scaling)
+      center = rescaled(center, previous, frame, max_red, scaling)
     }
 
     // The center never stops jittering, so the challenger is its average over the last quarter.
