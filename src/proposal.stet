@@ -75,33 +75,33 @@ pub fn plan_at(
   repair(rescaled(proposal, frame, other, max_red, scaling), other, max_red)
 }
 
-// Returns a legal plan that's close to the proposal, with the rules of the existing plan and no red
-// over the cap.
-pub fn repair(proposal: [Timing], existing: Plan, max_red: RedCap) -> Plan {
-  proved require is_legal(existing) and fits(proposal, existing)
-  proved require suits_cap(existing.cycle, existing, max_red)
-  claim result.cycle == existing.cycle and is_safe_retiming(result, existing)
+// Returns a legal plan that's close to the proposal, with the cycle, minimums and clearances of
+// `frame`, and no red over the cap.
+pub fn repair(proposal: [Timing], frame: Plan, max_red: RedCap) -> Plan {
+  proved require is_legal(frame) and fits(proposal, frame)
+  proved require suits_cap(frame.cycle, frame, max_red)
+  claim result.cycle == frame.cycle and is_safe_retiming(result, frame)
   claim meets_cap(result, max_red)
 
   var junctions = List.filled_by(proposal.size, at => {
-    repair_junction(proposal[at], existing.junctions[at], existing.cycle, max_red)
+    repair_junction(proposal[at], frame.junctions[at], frame.cycle, max_red)
   })
 
   // The first offset is the reference for the rest, and a float may not have held it exactly.
-  junctions[0].offset = existing.junctions[0].offset
-  Plan { cycle: existing.cycle, junctions }
+  junctions[0].offset = frame.junctions[0].offset
+  Plan { cycle: frame.cycle, junctions }
 }
 
-fn repair_junction(timing: Timing, existing: Junction, cycle: Int, max_red: RedCap) -> Junction {
-  proved require is_legal_junction(existing, cycle) and timing.greens.size == existing.phases.size
-  proved require phases_fit(existing.phases, cycle, max_red)
-  claim is_safe_junction(result, existing, cycle)
+fn repair_junction(timing: Timing, frame: Junction, cycle: Int, max_red: RedCap) -> Junction {
+  proved require is_legal_junction(frame, cycle) and timing.greens.size == frame.phases.size
+  proved require phases_fit(frame.phases, cycle, max_red)
+  claim is_safe_junction(result, frame, cycle)
   claim are_reds_capped(result.phases, cycle, max_red)
 
   // An offset is circular, so one that rounds to the cycle's end is zero.
   offset = timing.offset.round().floor_mod(F64(cycle)).to_int_clamped(0, cycle - 1)
-  greens = balanced_greens(timing.greens, existing.phases, cycle, max_red)
-  Junction { offset, phases: whole_phases(greens, existing.phases, cycle, max_red) }
+  greens = balanced_greens(timing.greens, frame.phases, cycle, max_red)
+  Junction { offset, phases: whole_phases(greens, frame.phases, cycle, max_red) }
 }
 
 // Returns the nearest greens that meet their minimums and the cap, and fill the cycle. They all
@@ -133,33 +133,33 @@ pub fn balanced_greens(greens: [F64], phases: [Phase], cycle: Int, max_red: RedC
 }
 
 // Rounds the moments when phases change, and not their lengths, so that the errors don't add up.
-fn whole_phases(greens: [F64], existing: [Phase], cycle: Int, max_red: RedCap) -> List<Phase> {
-  proved require greens.size == existing.size and existing.size > 0
-  proved require existing.sum(phase => phase.green + phase.clearance) == cycle
-  proved require phases_fit(existing, cycle, max_red)
-  proved require every phase in existing {
+fn whole_phases(greens: [F64], frame: [Phase], cycle: Int, max_red: RedCap) -> List<Phase> {
+  proved require greens.size == frame.size and frame.size > 0
+  proved require frame.sum(phase => phase.green + phase.clearance) == cycle
+  proved require phases_fit(frame, cycle, max_red)
+  proved require every phase in frame {
     1 <= phase.min_green <= phase.green and phase.clearance >= 0
   }
 
-  claim result.size == existing.size
+  claim result.size == frame.size
   claim result.sum(phase => phase.green + phase.clearance) == cycle
   claim are_reds_capped(result, cycle, max_red)
   claim every at, phase in result {
     phase.green >= phase.min_green
-      and phase.min_green == existing[at].min_green
-      and phase.clearance == existing[at].clearance
+      and phase.min_green == frame[at].min_green
+      and phase.clearance == frame[at].clearance
   }
 
-  spare = Int(spare_time(existing, cycle, max_red))
+  spare = Int(spare_time(frame, cycle, max_red))
   var phases = List<Phase>(), wanted = 0.0, given = 0
-  for at, phase in existing {
+  for at, phase in frame {
     invariant phases.sum(each => each.green + each.clearance)
-      == existing[..at].sum(each => least_time(each, cycle, max_red)) + given
-    invariant 0 <= given <= spare and if at == existing.size { given == spare }
+      == frame[..at].sum(each => least_time(each, cycle, max_red)) + given
+    invariant 0 <= given <= spare and if at == frame.size { given == spare }
 
     least = least_green(phase, cycle, max_red)
     wanted += greens[at] - F64(least)
-    due = if at == existing.size - 1 { spare } else { wanted.round().to_int_clamped(given, spare) }
+    due = if at == frame.size - 1 { spare } else { wanted.round().to_int_clamped(given, spare) }
     phases.push(Phase { ..phase, green: least + (due - given) })
     given = due
   }

@@ -11,8 +11,7 @@ import ./red_cap { RedCap, least_green, spare_time }
 pub type Scaling =
   | cycle
   // The time beyond the least greens, which is the second chance. A green that the cap has
-  // lengthened is then the first to shrink, and one that it's holding back doesn't lose out as
-  // well.
+  // lengthened is then the first to shrink, and one that it's holding back doesn't lose out too.
   | spare_time
 
 // Takes in how much better a longer cycle scored than a shorter one, on either side of `frame`, and

@@ -1,31 +1,20 @@
-// Searches by simultaneous perturbation (SPSA). Each round nudges every green and offset at once,
-// runs that plan and its mirror image on one seed, and steps toward the one that did better. So a
-// round takes two runs, however many timings there are. If there's a choice of cycles, some rounds
-// compare two of those instead.
+// Searches for a challenger. Each round runs two plans on one seed. Most rounds nudge the greens
+// and offsets, and if there's a choice of cycles, some compare two of those instead.
 
 must not panic
 
-import random
 import ./approach { Approach, are_usable }
 import ./cycle_search { CycleSearch }
-import ./gains { GainHistory }
 import ./plan { Plan, has_time_for, is_legal, is_safe_retiming }
-import ./proposal { Timing, balanced_greens, fits, plan_at, repair, rescaled, timings_of }
-import ./red_cap { RedCap, meets_cap, retiming_suits_cap, suits_cap }
+import ./red_cap { RedCap, meets_cap, suits_cap }
 import ./room { RoomRule }
 import ./scaling { Scaling }
 import ./score { Scorer }
 import ./slopes { Observation, are_about, greens_in }
 import ./start_cycle { start_cycle }
+import ./timing_search { Nudge, TimingSearch }
 import ./trial { RunProblem, Simulator, run_trial, were_replies_good }
 import ./trim { is_short_enough_to_trim, trimmed }
-
-// The first round's nudges, as shares of the cycle. They shrink to half of this by the last round.
-const green_nudge = 0.04
-const offset_nudge = 0.1
-
-// How many rounds the typical difference in score is averaged over.
-const memory_rounds = 10
 
 // The challenger is trimmed by what this many of the latest rounds showed.
 const observed_rounds = 200
@@ -63,145 +52,134 @@ pub fn search(
   claim if succeeds { Simulator.run.calls.size == 2 * rounds }
   claim succeeds == were_replies_good(approaches.size)
 
+  var state =
+    Search.new(existing, cycles, max_red, approaches, rounds, first_seed, confirmation_seeds)
+  for round in 0..rounds {
+    invariant state.is_for(existing, cycles, max_red, approaches) and state.rounds == rounds
+    invariant Simulator.run.calls.size == 2 * round and were_replies_good(approaches.size)
+
+    seed = first_seed + round
+    match state.cycle_search.pair(round) {
+      some((shorter, longer)) => state.compare_cycles(shorter, longer, round, seed)
+      none => state.nudge_timings(round, seed)
+    }
+
+    state.end_round(round)
+  }
+
+  state.challenger()
+}
+
+// What's carried from one round to the next.
+type Search {
+  rounds: Int,
+  // The center never stops jittering, so the challenger is its average from this round on.
+  first_averaged: Int,
+  room_rule: RoomRule,
+  scorer: Scorer,
+  cycle_search: CycleSearch,
+  scaling: Scaling = :cycle,
+  timing_search: TimingSearch,
+  observations: List<Observation> = [],
+}
+  claim 0 <= @first_averaged < @rounds and @cycle_search.approaches == @scorer.approaches
+  claim are_about(@observations, @timing_search.existing, @scorer.approaches.size)
+  claim @cycle_search.allowed.has(@timing_search.frame.cycle)
+  claim every cycle in @cycle_search.allowed {
+    cycle >= 1
+      and has_time_for(cycle, @timing_search.existing)
+      and suits_cap(cycle, @timing_search.existing, @timing_search.max_red)
+  }
+
+spec fn Search.is_for(
+  self,
+  existing: Plan,
+  cycles: [Int],
+  max_red: Int,
+  approaches: [Approach],
+) -> Bool {
+  @timing_search.existing == existing
+    and @timing_search.max_red == max_red
+    and @cycle_search.allowed == cycles
+    and @scorer.approaches == approaches
+}
+
+fn Search.new(
+  existing: Plan,
+  cycles: [Int],
+  max_red: RedCap,
+  approaches: [Approach],
+  rounds: Int,
+  first_seed: Int,
+  confirmation_seeds: Int,
+) -> Search {
+  proved require is_legal(existing) and are_usable(approaches) and rounds >= 1
+  proved require cycles.size > 0 and every cycle in cycles {
+    cycle >= 1 and has_time_for(cycle, existing) and suits_cap(cycle, existing, max_red)
+  }
+
+  claim result.is_for(existing, cycles, max_red, approaches) and result.rounds == rounds
+
+  // The cycle holds still for the last quarter, so the challenger's timings are tuned for it.
   averaged_rounds = rounds.ceil_div(4)
   first_averaged = rounds - averaged_rounds
   room_rule = RoomRule.new(averaged_rounds, confirmation_seeds)
-  var rng = random.new(first_seed)
-  var scorer = Scorer.new(approaches, existing.junctions.size, room_rule)
-
   start = start_cycle(existing, cycles, max_red)
-  var scaling = Scaling.cycle
-
-  // The cycle holds still for the last quarter, so the challenger's timings are tuned for it.
-  var cycle_search = CycleSearch.new(cycles, start, approaches, first_averaged)
-  var frame = existing.with_cycle(cycle_search.current())
-  var center = rescaled(timings_of(existing), existing, frame, max_red)
-  var average = center, gains = GainHistory.new(memory_rounds)
-  var observations = List<Observation>()
-  for round in 0..rounds {
-    invariant is_safe_retiming(frame, existing) and cycles.has(frame.cycle)
-    invariant Simulator.run.calls.size == 2 * round and were_replies_good(approaches.size)
-    invariant are_about(observations, existing, approaches.size)
-
-    seed = first_seed + round
-    if cycle_search.pair(round) is some((shorter, longer)) {
-      baseline = plan_at(shorter, center, frame, existing, max_red, scaling)
-      candidate = plan_at(longer, center, frame, existing, max_red, scaling)
-      trial = run_trial(baseline, candidate, seed, approaches.size)
-
-      // The scorer learns nothing here, since these plans may be far from the center.
-      gain = scorer.gain(trial)
-      if scaling.learn(gain, frame, max_red) { cycle_search.step(gain, round) }
-      cycle_search.record(trial, (shorter, longer), round)
-    } else {
-      progress = F64(round) / F64(rounds)
-      nudge = random_nudge(edit rng, frame, 1.0 - 0.5 * progress)
-      behind = moved(center, nudge, -1.0, frame, max_red)
-      ahead = moved(center, nudge, 1.0, frame, max_red)
-      proof retiming_suits_cap(frame, existing, max_red)
-      baseline = repair(behind, frame, max_red)
-      candidate = repair(ahead, frame, max_red)
-      trial = run_trial(baseline, candidate, seed, approaches.size)
-      gain = scorer.gain(trial)
-      scorer.learn(trial)
-      cycle_search.record(trial, (frame.cycle, frame.cycle), round)
-      if rounds - round <= observed_rounds and is_short_enough_to_trim(existing) {
-        seen = Observation { baseline: greens_in(baseline), candidate: greens_in(candidate), trial }
-        observations.push(seen)
-      }
-
-      if gains.weigh(gain) is some(strength) {
-        // The direction is taken after balancing, which undoes any nudge past a minimum or the cap.
-        step = step_size(frame, progress) * strength
-        center = moved(center, difference(ahead, behind, frame), step, frame, max_red)
-      }
-    }
-
-    cycle = cycle_search.current()
-    if cycle != frame.cycle {
-      previous = replace(edit frame, existing.with_cycle(cycle))
-      center = rescaled(center, previous, frame, max_red, scaling)
-    }
-
-    // The center never stops jittering, so the challenger is its average over the last quarter.
-    if round >= first_averaged {
-      weight = 1.0 / F64(round - first_averaged + 1)
-      average = moved(average, difference(center, average, frame), weight, frame, max_red)
-    }
-  }
-
-  proof retiming_suits_cap(frame, existing, max_red)
-  challenger = repair(average, frame, max_red)
-  if not is_short_enough_to_trim(existing) { return challenger }
-  trimmed(challenger, existing, max_red, approaches, observations, room_rule)
-}
-
-// The more timings there are, the less one round says about each, so the shorter its step is.
-fn step_size(existing: Plan, progress: F64) -> F64 {
-  phase_count = existing.junctions.sum(junction => F64(junction.phases.size))
-  (1.0 - 0.8 * progress) / phase_count.sqrt()
-}
-
-fn random_nudge(edit rng: random.Rng, existing: Plan, scale: F64) -> List<Timing> {
-  claim fits(result, existing)
-
-  // A nudge of under a second could be rounded away.
-  green_size = max(green_nudge * F64(existing.cycle) * scale, 1.0)
-  offset_size = max(offset_nudge * F64(existing.cycle) * scale, 1.0)
-
-  // A platoon's delay depends on the lag from one junction to the next, so it's the lags that are
-  // nudged, and each offset carries the later ones with it. The first is the reference.
-  var nudge = List<Timing>(), offset = 0.0
-  for junction in existing.junctions {
-    // Half of the greens grow and half shrink, since the cycle would cancel a nudge to all alike.
-    size = random_sign(edit rng) * green_size
-    var greens = List.filled_by(junction.phases.size, at => if at % 2 == 0 { size } else { -size })
-    rng.shuffle(edit greens)
-    nudge.push(Timing { offset, greens })
-    offset += random_sign(edit rng) * offset_size
-  }
-
-  nudge
-}
-
-fn random_sign(edit rng: random.Rng) -> F64 {
-  if rng.chance(0.5) { 1.0 } else { -1.0 }
-}
-
-// Returns `start + factor * direction`, with its greens balanced to fill the cycle.
-fn moved(
-  start: [Timing],
-  direction: [Timing],
-  factor: F64,
-  existing: Plan,
-  max_red: RedCap,
-) -> List<Timing> {
-  proved require is_legal(existing) and fits(start, existing) and fits(direction, existing)
-  claim fits(result, existing)
-
-  List.filled_by(start.size, at => {
-    timing = sum(start[at], direction[at], factor)
-    phases = existing.junctions[at].phases
-    Timing { ..timing, greens: balanced_greens(timing.greens, phases, existing.cycle, max_red) }
-  })
-}
-
-fn difference(left: [Timing], right: [Timing], existing: Plan) -> List<Timing> {
-  proved require fits(left, existing) and fits(right, existing)
-  claim fits(result, existing)
-
-  List.filled_by(existing.junctions.size, at => sum(left[at], right[at], -1.0))
-}
-
-fn sum(start: Timing, direction: Timing, factor: F64) -> Timing {
-  proved require start.greens.size == direction.greens.size
-  claim result.greens.size == start.greens.size
-
-  Timing {
-    offset: start.offset + factor * direction.offset,
-    greens: List.filled_by(
-      start.greens.size,
-      at => start.greens[at] + factor * direction.greens[at],
-    ),
+  Search {
+    rounds,
+    first_averaged,
+    room_rule,
+    scorer: Scorer.new(approaches, existing.junctions.size, room_rule),
+    cycle_search: CycleSearch.new(cycles, start, approaches, first_averaged),
+    timing_search: TimingSearch.new(existing, start, max_red, first_seed),
   }
 }
+
+// The scorer learns nothing from such a round, since its plans may be far from the center.
+fn Search.compare_cycles(edit self, shorter: Int, longer: Int, round: Int, seed: Int)
+    fails RunProblem {
+  proved require @cycle_search.allowed.has(shorter) and @cycle_search.allowed.has(longer)
+
+  baseline = @timing_search.center_at(shorter, @scaling)
+  candidate = @timing_search.center_at(longer, @scaling)
+  trial = run_trial(baseline, candidate, seed, @scorer.approaches.size)
+
+  gain = @scorer.gain(trial)
+  moves_cycle = @scaling.learn(gain, @timing_search.frame, @timing_search.max_red)
+  if moves_cycle { @cycle_search.step(gain, round) }
+  @cycle_search.record(trial, (shorter, longer), round)
+}
+
+fn Search.nudge_timings(edit self, round: Int, seed: Int) fails RunProblem {
+  proved require 0 <= round < @rounds
+
+  progress = F64(round) / F64(@rounds)
+  Nudge { behind, ahead, direction } = @timing_search.nudge(progress)
+  trial = run_trial(behind, ahead, seed, @scorer.approaches.size)
+
+  // The trial is scored at the prices from before it.
+  @timing_search.step(direction, @scorer.gain(trial), progress)
+  @scorer.learn(trial)
+  @cycle_search.record(trial, (behind.cycle, ahead.cycle), round)
+  if @will_trim() and @rounds - round <= observed_rounds {
+    seen = Observation { baseline: greens_in(behind), candidate: greens_in(ahead), trial }
+    @observations.push(seen)
+  }
+}
+
+fn Search.end_round(edit self, round: Int) {
+  proved require 0 <= round < @rounds
+
+  @timing_search.set_cycle(@cycle_search.current(), @scaling)
+  if round >= @first_averaged { @timing_search.add_to_average(round - @first_averaged) }
+}
+
+fn Search.challenger(self) -> Plan {
+  average = @timing_search.average_plan()
+  if not @will_trim() { return average }
+
+  existing = @timing_search.existing
+  trimmed(average, existing, @timing_search.max_red, @scorer.approaches, @observations, @room_rule)
+}
+
+fn Search.will_trim(self) -> Bool { is_short_enough_to_trim(@timing_search.existing) }
