@@ -1,7 +1,10 @@
 import random
 import ./src/plan { Junction, Phase }
 import ./src/report { Verdict }
-import ./src/samples { FakeRoad, approaches_of, even_plan, junction }
+import ./src/samples {
+  FakeRoad, approaches_of, even_plan, greens_of, junction, length_of, main_road, one_junction,
+  plan_of, reds_of, side_road,
+}
 import ./src/trial { Reply }
 
 const short = Options { rounds: 40, confirmation_seeds: 10, first_seed: 100 }
@@ -53,16 +56,6 @@ test "a gain on the search's own seeds counts for nothing"
   expect outcome.report.approaches[0].delay.gain == -30.0
 }
 
-// A cycle of 90, in which each junction has an offset of 0 and two greens of 40.
-fn plan_with(junction_count: Size, min_green: Int) -> Plan {
-  phases = List.filled(2, Phase { green: 40, min_green, clearance: 5 })
-  Plan { cycle: 90, junctions: List.filled(junction_count, Junction { offset: 0, phases }) }
-}
-
-const main_road = Approach { road: :main, vehicles_per_hour: 1500 }
-
-fn side_road(limit: Int) -> Approach { Approach { road: :side(limit), vehicles_per_hour: 300 } }
-
 // A first green of over 40 saves a little delay, but gridlocks on one seed in 50.
 type RareJam { bad_day: Int }
 
@@ -74,7 +67,7 @@ RareJam is Simulator {
 }
 
 test "by default, a plan that gridlocks on one day in 50 isn't adopted" {
-  existing = plan_with(1, min_green: 15)
+  existing = one_junction(90)
   with Simulator = RareJam { bad_day: each(0..50) } {
     outcome = tune(existing, [main_road], Options {})
     expect Simulator.run.calls.size == 700
@@ -94,7 +87,7 @@ BusyOnOddSeeds is Simulator {
 test "the report shows the margin that flags a side road" with Simulator = BusyOnOddSeeds {} {
   (limit, is_flagged) = each((30, true), (31, false))
   options = Options { confirmation_seeds: 30 }
-  report = tune(plan_with(1, min_green: 40), [main_road, side_road(limit)], options).report
+  report = tune(even_plan([0], min_green: 40), [main_road, side_road(limit)], options).report
   expect Simulator.run.calls.size == 460 and report.verdict == :same_plan
 
   shown = report.approaches
@@ -206,8 +199,6 @@ fn plan_from(sketches: [JunctionSketch]) -> Plan {
   Plan { cycle, junctions }
 }
 
-fn length_of(signal: Junction) -> Int { signal.phases.sum(phase => phase.green + phase.clearance) }
-
 fn expect_safe(signal: Junction, rules: [Phase], cycle: Int) {
   expect length_of(signal) == cycle and 0 <= signal.offset < cycle
   expect signal.phases.map(phase => phase.clearance) == rules.map(phase => phase.clearance)
@@ -313,7 +304,7 @@ LinearRoad is Simulator {
 // On a LinearRoad, the side roads of this plan wait 50 seconds.
 fn tune_two_junctions(limit: Int, options: Options) -> Outcome {
   approaches = [main_road, side_road(limit), main_road, side_road(limit)]
-  tune(plan_with(2, min_green: 15), approaches, options)
+  tune(even_plan([0, 0], min_green: 15), approaches, options)
 }
 
 test "limits just above today's steady delays still let a better plan through"
@@ -440,7 +431,7 @@ NoisySides is Simulator {
 test "however much a side road varies, the search aims it about where the rule for the room says" {
   spread = each(0.0, 0.05, 0.1, 0.2, 0.4)
   road = LinearRoad { main_share: each(0.4, 1.0, 3.0) }
-  existing = Plan { cycle: 120, junctions: List.filled(each(1, 3), even_junction(120)) }
+  existing = even_plan(List.filled(each(1, 3), 0), 120, min_green: 15)
   var rng = random.new(1), left = List<F64>(), rooms = List<F64>()
   for first_seed in 1..40_000 by 1000 {
     limit = rng.between(65, 90)
@@ -655,16 +646,6 @@ fn cycles_from(min_cycle: Int, max_cycle: Int, cycle_step: Int = 0) -> Options {
   Options { min_cycle, max_cycle, cycle_step }
 }
 
-// A junction with two even greens, each with a minimum of 15 seconds and a clearance of 5.
-fn even_junction(cycle: Int, offset: Int = 0) -> Junction {
-  phase = Phase { green: cycle / 2 - 5, min_green: 15, clearance: 5 }
-  Junction { offset, phases: [phase, phase] }
-}
-
-fn one_junction(cycle: Int, offset: Int = 0) -> Plan {
-  Plan { cycle, junctions: [even_junction(cycle, offset)] }
-}
-
 // A road whose delays depend on nothing but the cycle.
 type ByCycle { delays: fn(F64) -> List<F64> }
 
@@ -677,7 +658,7 @@ fn falling_with_cycle(cycle: F64) -> List<F64> { [3000.0 / cycle] }
 
 test "a plan at another cycle is confirmed against ours as we gave it"
     with Simulator = ByCycle { delays: share_of_cycle(_, 0.2) } {
-  existing = one_junction(150, offset: 130)
+  existing = even_plan([130], 150, min_green: 15)
   outcome = tune(existing, [main_road], cycles_from(100, 100))
 
   plans = Simulator.run.calls.map(call => call.args.plan)
@@ -692,7 +673,7 @@ test "a plan at another cycle is confirmed against ours as we gave it"
 
 test "our plan is kept unless it's beaten, even if its cycle isn't allowed"
     with Simulator = ByCycle { delays: falling_with_cycle } {
-  existing = one_junction(150, offset: 130)
+  existing = even_plan([130], 150, min_green: 15)
   outcome = tune(existing, [main_road], cycles_from(100, 100))
 
   overall = outcome.report.overall
@@ -743,11 +724,8 @@ test "the widest range gives an outcome, with any step" with Simulator = FakeRoa
 
 // Its second junction needs 68 seconds for its minimums and clearances.
 fn plan_needing_68() -> Plan {
-  phases = [(45, 20), (30, 18), (30, 15)].map(((green, min_green)) => {
-    Phase { green, min_green, clearance: 5 }
-  })
-
-  Plan { cycle: 120, junctions: [even_junction(120), Junction { offset: 0, phases }] }
+  second = plan_of([(45, 20, 5), (30, 18, 5), (30, 15, 5)])
+  Plan { cycle: 120, junctions: one_junction(120).junctions + second.junctions }
 }
 
 test "if no cycle is allowed, the refusal says how long one has to be" {
@@ -884,9 +862,9 @@ BothWays is Simulator {
 test "the cycle and an offset move together, to a green wave both ways"
     with Simulator = BothWays {} {
   first = each(0, 85)
-  junctions = [first, (first + 40) % 100].map(offset => even_junction(100, offset))
+  existing = even_plan([first, (first + 40) % 100], 100, min_green: 15)
   options = Options { ..cycles_from(60, 120), first_seed: 1 + each(0..10) * 1000 }
-  report = tune(Plan { cycle: 100, junctions }, [main_road, main_road], options).report
+  report = tune(existing, [main_road, main_road], options).report
 
   expect report.overall.existing == 20.0
   expect report.verdict == :adopted and report.overall.challenger <= 13.0
@@ -894,7 +872,7 @@ test "the cycle and an offset move together, to a green wave both ways"
 
 test "if the cycle makes no difference, it stays as it is"
     with Simulator = ByCycle { delays: share_of_cycle(_, 0.0) } {
-  outcome = tune(one_junction(90, offset: 70), [main_road], cycles_from(60, 180))
+  outcome = tune(even_plan([70], min_green: 15), [main_road], cycles_from(60, 180))
   expect outcome.report.verdict == :same_plan
 }
 
@@ -990,19 +968,6 @@ fn first_green(_cycle: F64, green: F64) -> F64 { green }
 fn falling_with_both(cycle: F64, green: F64) -> F64 { 3600.0 / cycle + (100.0 - green) / 10.0 }
 
 fn plans_run() -> List<Plan> { Simulator.run.calls.map(call => call.args.plan) }
-fn greens_of(plan: Plan) -> List<Int> { plan.junctions[0].phases.map(phase => phase.green) }
-
-fn reds_of(plan: Plan) -> List<Int> {
-  phases = plan.junctions.flat_map(signal => signal.phases)
-  phases.map(phase => plan.cycle - phase.green - phase.clearance)
-}
-
-// Makes a plan for one junction, from each phase's green, minimum and clearance.
-fn plan_of(times: [(Int, Int, Int)]) -> Plan {
-  phases = times.map(((green, min_green, clearance)) => Phase { green, min_green, clearance })
-  signal = Junction { offset: 0, phases }
-  Plan { cycle: length_of(signal), junctions: [signal] }
-}
 
 test "the search goes right up to the cap, and no further"
     with Simulator = ByGreen { delay: rest_of_cycle } {
@@ -1201,7 +1166,7 @@ test "a steady side road is trimmed to exactly its limit"
 test "a road of 200 junctions is trimmed, and a longer one isn't"
     with Simulator = SteadyRoad { extra: 1.0 } {
   (count, greens, delay) = each((200, (94, 94), "37.500"), (201, (48, 67), "61.470"))
-  existing = Plan { cycle: 120, junctions: List.filled(count, even_junction(120)) }
+  existing = even_plan(List.filled(count, 0), 120, min_green: 15)
   outcome = tune(existing, existing.junctions.flat_map(_ => [main_road, side_road(95)]), Options {})
 
   found = outcome.challenger.junctions.map(signal => signal.phases[0].green).sorted()

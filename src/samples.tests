@@ -1,4 +1,4 @@
-// Plans, and a simulator, that several modules' tests share.
+// Plans, approaches and a simulator that several modules' tests share.
 
 import math { tau }
 import random
@@ -6,18 +6,46 @@ import ./approach { Approach }
 import ./plan { Junction, Phase, Plan }
 import ./trial { Reply, Simulator }
 
-// Each phase has a minimum of 10 seconds and a clearance of 5.
-pub fn junction(offset: Int, greens: [Int]) -> Junction {
-  Junction { offset, phases: greens.map(green => Phase { green, min_green: 10, clearance: 5 }) }
+// Each phase has a clearance of 5 seconds.
+pub fn junction(offset: Int, greens: [Int], min_green: Int = 10) -> Junction {
+  Junction { offset, phases: greens.map(green => Phase { green, min_green, clearance: 5 }) }
 }
+
+// A plan whose junctions have these offsets, and two even greens each.
+pub fn even_plan(offsets: [Int], cycle: Int = 90, min_green: Int = 10) -> Plan {
+  green = cycle / 2 - 5
+  Plan { cycle, junctions: offsets.map(offset => junction(offset, [green, green], min_green)) }
+}
+
+// A plan for one junction, from each phase's green, minimum and clearance.
+pub fn plan_of(times: [(Int, Int, Int)]) -> Plan {
+  phases = times.map(((green, min_green, clearance)) => Phase { green, min_green, clearance })
+  signal = Junction { offset: 0, phases }
+  Plan { cycle: length_of(signal), junctions: [signal] }
+}
+
+// Its minimums and clearances need 40 seconds.
+pub fn one_junction(cycle: Int) -> Plan { even_plan([0], cycle, min_green: 15) }
 
 pub fn two_junctions() -> Plan {
   Plan { cycle: 90, junctions: [junction(0, [40, 40]), junction(20, [35, 30, 10])] }
 }
 
-pub fn even_plan(offsets: [Int]) -> Plan {
-  Plan { cycle: 90, junctions: offsets.map(offset => junction(offset, [40, 40])) }
+pub fn length_of(signal: Junction) -> Int {
+  signal.phases.sum(phase => phase.green + phase.clearance)
 }
+
+// The first junction's greens.
+pub fn greens_of(plan: Plan) -> List<Int> { plan.junctions[0].phases.map(phase => phase.green) }
+
+pub fn reds_of(plan: Plan) -> List<Int> {
+  phases = plan.junctions.flat_map(signal => signal.phases)
+  phases.map(phase => plan.cycle - phase.green - phase.clearance)
+}
+
+pub const main_road = Approach { road: :main, vehicles_per_hour: 1500 }
+
+pub fn side_road(limit: Int) -> Approach { Approach { road: :side(limit), vehicles_per_hour: 300 } }
 
 // A main and a side approach for each junction, as FakeRoad reports them.
 pub fn approaches_of(plan: Plan, side_limit: Int) -> List<Approach> {

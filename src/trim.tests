@@ -1,8 +1,6 @@
 import random
-import ./samples { junction }
+import ./samples { greens_of, main_road, plan_of, side_road }
 import ./trial { Milliseconds, Trial }
-
-fn plan_of(greens: [Int]) -> Plan { Plan { cycle: 120, junctions: [junction(0, greens)] } }
 
 // Trims a challenger with these greens, after 200 trials near our greens of 25. The first phase
 // serves a main road, and the side roads have these limits. `delays` gets the greens and the seed.
@@ -16,18 +14,18 @@ fn trimmed_greens(
   for seed in 0..200 {
     var nudge = [2, 2, -2, -2]
     rng.shuffle(edit nudge)
-    runs = [-1, 1].map(sign => greens_in(plan_of(nudge.map(seconds => 25 + sign * seconds))))
+    runs =
+      [-1, 1].map(sign => greens_in(plan_of(nudge.map(seconds => (25 + sign * seconds, 10, 5)))))
     replies = runs.map(run => delays(run[0], seed).map(in_milliseconds))
     trial = Trial { seed, baseline: replies[0], candidate: replies[1] }
     observations.push(Observation { baseline: runs[0], candidate: runs[1], trial })
   }
 
-  approaches = [Approach { road: :main, vehicles_per_hour: 1500 }]
-    + limits.map(limit => Approach { road: :side(limit), vehicles_per_hour: 300 })
-  existing = plan_of([25, 25, 25, 25])
-  plan =
-    trimmed(plan_of(greens), existing, max_red, approaches, observations, RoomRule.new(50, 150))
-  plan.junctions[0].phases.map(phase => phase.green)
+  approaches = [main_road] + limits.map(side_road)
+  existing = plan_of(List.filled(4, (25, 10, 5)))
+  challenger = plan_of(greens.map(green => (green, 10, 5)))
+  room_rule = RoomRule.new(50, 150)
+  greens_of(trimmed(challenger, existing, max_red, approaches, observations, room_rule))
 }
 
 fn in_milliseconds(seconds: F64) -> Milliseconds {
