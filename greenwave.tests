@@ -452,55 +452,6 @@ test "however much a side road varies, the search aims it about where the rule f
   expect (left.sum() / F64(left.size) - room).abs() <= tolerance
 }
 
-// At each junction, the main road waits for the rest of the cycle after the first green, times
-// `main_share`. The side road waits for that green, and `extra` more. There's no noise.
-type SteadyRoad { extra: F64, main_share: F64 = 1.0 }
-
-SteadyRoad is Simulator {
-  fn run(self, plan: Plan, _seed: Int) -> Reply {
-    greens = plan.junctions.map(signal => F64(signal.phases[0].green))
-    :delays(greens.flat_map(green => [@main_share * (F64(plan.cycle) - green), green + @extra]))
-  }
-}
-
-// The longest first green is 95, where the side road waits 96 seconds.
-test "a steady side road ends within a limit that's reached just before its minimum green"
-    with Simulator = SteadyRoad { extra: 1.0 } {
-  limit = each(92..=96)
-  options = Options { first_seed: 1 + each(0..20) * 10_000 }
-  outcome = tune(one_junction(120), [main_road, side_road(limit)], options)
-  expect outcome.report.verdict == :adopted and limit - 3 <= greens_of(outcome.plan)[0] < limit
-}
-
-// A cap of 50 allows a first green of 45, where the side road waits 45.25 seconds.
-test "a steady side road ends within a limit that's reached just before the cap"
-    with Simulator = SteadyRoad { extra: 0.25 } {
-  options = Options { max_red: each(0, 49, 50, 51), first_seed: 1 + each(0..20) * 10_000 }
-  outcome = tune(one_junction(90), [main_road, side_road(45)], options)
-  expect outcome.report.verdict == :adopted and greens_of(outcome.plan)[0] is 43 | 44
-}
-
-test "a steady side road ends within any limit that our plan meets, and not far within" {
-  var rng = random.new(each(0..150))
-  cycle = rng.between(50, 200)
-  green = rng.between(10, cycle - 20)
-  junctions = List.filled(rng.between(1, 2), junction(0, [green, cycle - 10 - green]))
-  longest_red = max(green + 5, cycle - green - 5)
-  max_red = if rng.chance(0.5) { longest_red + rng.below(12) } else { 0 }
-  longest = if max_red == 0 { cycle - 20 } else { min(cycle - 20, max_red - 5) }
-  extra = F64(1 + rng.below(20)) / 20.0
-
-  with Simulator = SteadyRoad { extra, main_share: [1.0, 3.0, 10.0][rng.below(3)] } {
-    for limit in green + 1..=longest + 3 {
-      if green + 2 < limit < longest - 5 and limit % 16 != 0 { continue }
-      approaches = junctions.flat_map(_ => [main_road, side_road(limit)])
-      outcome = tune(Plan { cycle, junctions }, approaches, Options { max_red, first_seed: limit })
-      best = min(limit - 1, longest)
-      expect outcome.challenger.junctions.all(signal => best - 2 <= signal.phases[0].green <= best)
-    }
-  }
-}
-
 // A road that waits for the cycle less the greens of its `phases`. Its delay is `share` times that
 // wait, plus `extra`.
 type Waiter { phases: List<Int>, junction: Int = 0, share: F64 = 1.0, extra: F64 = 0.0 }
@@ -516,7 +467,62 @@ Waits is Simulator {
   fn run(self, plan: Plan, _seed: Int) -> Reply { :delays(@roads.map(road => road.delay(plan))) }
 }
 
-// Each junction's first phase serves a main road, and the rest serve side roads with these limits.
+// Each junction's first phase serves a main road, and each of the others serves a side road.
+fn road_per_phase(junction_count: Size, phase_count: Size, main_share: F64, extra: F64) -> Waits {
+  var roads = List<Waiter>()
+  for at in 0..junction_count {
+    roads.push(Waiter { junction: at, phases: [0], share: main_share })
+    for phase in 1..phase_count { roads.push(Waiter { junction: at, phases: [phase], extra }) }
+  }
+
+  Waits { roads }
+}
+
+// For junctions of two phases, where the side road's delay is the first green plus `extra`. Its
+// wait also has two clearances of 5 seconds, which are taken off.
+fn two_phase_waits(extra: F64, junction_count: Size = 1, main_share: F64 = 1.0) -> Waits {
+  road_per_phase(junction_count, 2, main_share, extra - 10.0)
+}
+
+// The longest first green is 95, where the side road waits 96 seconds.
+test "a steady side road ends within a limit that's reached just before its minimum green"
+    with Simulator = two_phase_waits(extra: 1.0) {
+  limit = each(92..=96)
+  options = Options { first_seed: 1 + each(0..20) * 10_000 }
+  outcome = tune(one_junction(120), [main_road, side_road(limit)], options)
+  expect outcome.report.verdict == :adopted and limit - 3 <= greens_of(outcome.plan)[0] < limit
+}
+
+// A cap of 50 allows a first green of 45, where the side road waits 45.25 seconds.
+test "a steady side road ends within a limit that's reached just before the cap"
+    with Simulator = two_phase_waits(extra: 0.25) {
+  options = Options { max_red: each(0, 49, 50, 51), first_seed: 1 + each(0..20) * 10_000 }
+  outcome = tune(one_junction(90), [main_road, side_road(45)], options)
+  expect outcome.report.verdict == :adopted and greens_of(outcome.plan)[0] is 43 | 44
+}
+
+test "a steady side road ends within any limit that our plan meets, and not far within" {
+  var rng = random.new(each(0..150))
+  cycle = rng.between(50, 200)
+  green = rng.between(10, cycle - 20)
+  junctions = List.filled(rng.between(1, 2), junction(0, [green, cycle - 10 - green]))
+  longest_red = max(green + 5, cycle - green - 5)
+  max_red = if rng.chance(0.5) { longest_red + rng.below(12) } else { 0 }
+  longest = if max_red == 0 { cycle - 20 } else { min(cycle - 20, max_red - 5) }
+  extra = F64(1 + rng.below(20)) / 20.0
+
+  with Simulator = two_phase_waits(extra, junctions.size, [1.0, 3.0, 10.0][rng.below(3)]) {
+    for limit in green + 1..=longest + 3 {
+      if green + 2 < limit < longest - 5 and limit % 16 != 0 { continue }
+      approaches = junctions.flat_map(_ => [main_road, side_road(limit)])
+      outcome = tune(Plan { cycle, junctions }, approaches, Options { max_red, first_seed: limit })
+      best = min(limit - 1, longest)
+      expect outcome.challenger.junctions.all(signal => best - 2 <= signal.phases[0].green <= best)
+    }
+  }
+}
+
+// Tunes a `road_per_phase`, where each junction's side roads have these limits.
 fn tune_waits(
   existing: Plan,
   limits: [Int],
@@ -524,17 +530,10 @@ fn tune_waits(
   extra: F64,
   options: Options,
 ) -> Outcome {
-  var roads = List<Waiter>(), approaches = List<Approach>()
-  for at in 0..existing.junctions.size {
-    roads.push(Waiter { junction: at, phases: [0], share: main_share })
-    approaches.push(main_road)
-    for index, limit in limits {
-      roads.push(Waiter { junction: at, phases: [index + 1], extra })
-      approaches.push(side_road(limit))
-    }
+  approaches = existing.junctions.flat_map(_ => [main_road] + limits.map(side_road))
+  with Simulator = road_per_phase(existing.junctions.size, limits.size + 1, main_share, extra) {
+    tune(existing, approaches, options)
   }
-
-  with Simulator = Waits { roads } { tune(existing, approaches, options) }
 }
 
 test "a steady side road ends within its limit, though its phase is the middle one" {
@@ -646,18 +645,18 @@ fn cycles_from(min_cycle: Int, max_cycle: Int, cycle_step: Int = 0) -> Options {
   Options { min_cycle, max_cycle, cycle_step }
 }
 
-// A road whose delays depend on nothing but the cycle.
-type ByCycle { delays: fn(F64) -> List<F64> }
+// A road with no noise, whose delays follow from the plan alone.
+type Formula { delays: fn(Plan) -> List<F64> }
 
-ByCycle is Simulator {
-  fn run(self, plan: Plan, _seed: Int) -> Reply { :delays(@delays(F64(plan.cycle))) }
+Formula is Simulator {
+  fn run(self, plan: Plan, _seed: Int) -> Reply { :delays(@delays(plan)) }
 }
 
-fn share_of_cycle(cycle: F64, share: F64) -> List<F64> { [share * cycle] }
-fn falling_with_cycle(cycle: F64) -> List<F64> { [3000.0 / cycle] }
+fn share_of_cycle(plan: Plan, share: F64) -> List<F64> { [share * F64(plan.cycle)] }
+fn falling_with_cycle(plan: Plan) -> List<F64> { [3000.0 / F64(plan.cycle)] }
 
 test "a plan at another cycle is confirmed against ours as we gave it"
-    with Simulator = ByCycle { delays: share_of_cycle(_, 0.2) } {
+    with Simulator = Formula { delays: share_of_cycle(_, 0.2) } {
   existing = even_plan([130], 150, min_green: 15)
   outcome = tune(existing, [main_road], cycles_from(100, 100))
 
@@ -672,7 +671,7 @@ test "a plan at another cycle is confirmed against ours as we gave it"
 }
 
 test "our plan is kept unless it's beaten, even if its cycle isn't allowed"
-    with Simulator = ByCycle { delays: falling_with_cycle } {
+    with Simulator = Formula { delays: falling_with_cycle } {
   existing = even_plan([130], 150, min_green: 15)
   outcome = tune(existing, [main_road], cycles_from(100, 100))
 
@@ -735,17 +734,17 @@ test "if no cycle is allowed, the refusal says how long one has to be" {
 }
 
 test "a cycle can be just long enough for the minimums and clearances"
-    with Simulator = ByCycle { delays: share_of_cycle(_, 0.25) } {
+    with Simulator = Formula { delays: share_of_cycle(_, 0.25) } {
   outcome = tune(plan_needing_68(), [main_road], cycles_from(40, 68))
   expect outcome.report.verdict == :adopted and outcome.report.overall.gain == 13.0
   expect outcome.plan.cycle == 68
   expect outcome.plan.junctions[1].phases.map(phase => phase.green) == [20, 18, 15]
 }
 
-fn best_at_80(cycle: F64) -> List<F64> { [10.0 + (cycle - 80.0).abs() / 2.0] }
+fn best_at_80(plan: Plan) -> List<F64> { [10.0 + F64(plan.cycle - 80).abs() / 2.0] }
 
 test "the best cycle is found, from above or below, in the usual number of runs"
-    with Simulator = ByCycle { delays: best_at_80 } {
+    with Simulator = Formula { delays: best_at_80 } {
   (cycle, delay) = each((150, 45.0), (60, 20.0))
   outcome = tune(one_junction(cycle), [main_road], cycles_from(60, 180))
 
@@ -755,12 +754,12 @@ test "the best cycle is found, from above or below, in the usual number of runs"
 }
 
 test "the best cycle is found from either end of the widest range"
-    with Simulator = ByCycle { delays: best_at_80 } {
+    with Simulator = Formula { delays: best_at_80 } {
   outcome = tune(one_junction(each(40, 600, 9000)), [main_road], cycles_from(1, 600))
   expect 77 <= outcome.plan.cycle <= 83
 }
 
-test "only multiples of the step are run" with Simulator = ByCycle { delays: best_at_80 } {
+test "only multiples of the step are run" with Simulator = Formula { delays: best_at_80 } {
   outcome = tune(one_junction(150), [main_road], cycles_from(60, 180, 25))
 
   expect Simulator.run.calls.all(call => call.args.plan.cycle is 75 | 100 | 125 | 150 | 175)
@@ -769,7 +768,7 @@ test "only multiples of the step are run" with Simulator = ByCycle { delays: bes
 }
 
 test "the cycle shortens only as far as the minimums and clearances let it"
-    with Simulator = ByCycle { delays: share_of_cycle(_, 0.25) } {
+    with Simulator = Formula { delays: share_of_cycle(_, 0.25) } {
   outcome = tune(plan_needing_68(), [main_road], cycles_from(40, 120, 5))
 
   expect Simulator.run.calls.all(call => call.args.plan.cycle >= 70)
@@ -778,16 +777,16 @@ test "the cycle shortens only as far as the minimums and clearances let it"
 }
 
 // The main road gains from a long cycle, and the side road waits for half of it.
-fn main_against_side(cycle: F64) -> List<F64> { [3600.0 / cycle, cycle / 2.0] }
+fn main_against_side(plan: Plan) -> List<F64> { [3600.0 / F64(plan.cycle), F64(plan.cycle) / 2.0] }
 
 test "the cycle stops short of a side road's limit"
-    with Simulator = ByCycle { delays: main_against_side } {
+    with Simulator = Formula { delays: main_against_side } {
   outcome = tune(one_junction(90), [main_road, side_road(50)], cycles_from(60, 180))
   expect outcome.report.verdict == :adopted and 94 <= outcome.plan.cycle <= 100
 }
 
 test "with any step, the cycle stops short of any limit, and not far short"
-    with Simulator = ByCycle { delays: main_against_side } {
+    with Simulator = Formula { delays: main_against_side } {
   step = each(1, 2, 5, 10, 20, 25, 30, 40, 60)
   for limit in 40..=70 {
     outcome = tune(one_junction(50), [main_road, side_road(limit)], cycles_from(60, 180, step))
@@ -800,30 +799,30 @@ test "with any step, the cycle stops short of any limit, and not far short"
 }
 
 // The main road gains from a short cycle, but under 93 seconds the side road's queue never clears.
-fn side_road_overflows(cycle: F64) -> List<F64> {
-  [cycle / 2.0, if cycle < 93.0 { 60.0 } else { 30.0 }]
+fn side_road_overflows(plan: Plan) -> List<F64> {
+  [F64(plan.cycle) / 2.0, if plan.cycle < 93 { 60.0 } else { 30.0 }]
 }
 
 test "the cycle also stops short of one that's too short for a side road"
-    with Simulator = ByCycle { delays: side_road_overflows } {
+    with Simulator = Formula { delays: side_road_overflows } {
   range = cycles_from(60, 180, each(1, 5, 10, 25))
   outcome = tune(one_junction(each(120, 150, 180)), [main_road, side_road(50)], range)
   expect outcome.report.verdict == :adopted and 93 <= outcome.plan.cycle <= 100
 }
 
 // `main_against_side`, where each seed moves every delay by up to a tenth.
-type NoisyByCycle {}
+type NoisyMainAgainstSide {}
 
-NoisyByCycle is Simulator {
+NoisyMainAgainstSide is Simulator {
   fn run(self, plan: Plan, seed: Int) -> Reply {
     var traffic = random.new(seed)
     busyness = 0.9 + 0.2 * traffic.float()
-    :delays(main_against_side(F64(plan.cycle)).map(delay => busyness * delay))
+    :delays(main_against_side(plan).map(delay => busyness * delay))
   }
 }
 
 test "a cycle that leaves a varying side road no room for its margin is usually passed over"
-    with Simulator = NoisyByCycle {} {
+    with Simulator = NoisyMainAgainstSide {} {
   range = cycles_from(60, 180, each(1, 5, 10, 25))
   var adoptions = 0
   for first_seed in 1..100_000 by 1000 {
@@ -835,32 +834,28 @@ test "a cycle that leaves a varying side road no room for its margin is usually 
 }
 
 test "a cycle that starts far over a limit comes back to just inside it"
-    with Simulator = ByCycle { delays: main_against_side } {
+    with Simulator = Formula { delays: main_against_side } {
   existing = one_junction(each(120, 150, 180))
   outcome = tune(existing, [main_road, side_road(50)], cycles_from(60, 180))
   expect 94 <= outcome.challenger.cycle <= 100
 }
 
 test "if every allowed cycle is over a limit, our plan is kept with its own cycle"
-    with Simulator = ByCycle { delays: main_against_side } {
+    with Simulator = Formula { delays: main_against_side } {
   outcome = tune(one_junction(90), [main_road, side_road(50)], cycles_from(110, 180))
   expect outcome.report.verdict == :over_limit and outcome.plan == one_junction(90)
 }
 
 // Two junctions that are 40 seconds apart, with a main road in each direction.
-type BothWays {}
-
-BothWays is Simulator {
-  fn run(self, plan: Plan, _seed: Int) -> Reply {
-    lag = plan.junctions[1].offset - plan.junctions[0].offset
-    :delays([lag - 40, lag + 40].map(miss => {
-      10.0 + F64(min(miss.floor_mod(plan.cycle), (-miss).floor_mod(plan.cycle)))
-    }))
-  }
+fn both_ways(plan: Plan) -> List<F64> {
+  lag = plan.junctions[1].offset - plan.junctions[0].offset
+  [lag - 40, lag + 40].map(miss => {
+    10.0 + F64(min(miss.floor_mod(plan.cycle), (-miss).floor_mod(plan.cycle)))
+  })
 }
 
 test "the cycle and an offset move together, to a green wave both ways"
-    with Simulator = BothWays {} {
+    with Simulator = Formula { delays: both_ways } {
   first = each(0, 85)
   existing = even_plan([first, (first + 40) % 100], 100, min_green: 15)
   options = Options { ..cycles_from(60, 120), first_seed: 1 + each(0..10) * 1000 }
@@ -871,7 +866,7 @@ test "the cycle and an offset move together, to a green wave both ways"
 }
 
 test "if the cycle makes no difference, it stays as it is"
-    with Simulator = ByCycle { delays: share_of_cycle(_, 0.0) } {
+    with Simulator = Formula { delays: share_of_cycle(_, 0.0) } {
   outcome = tune(even_plan([70], min_green: 15), [main_road], cycles_from(60, 180))
   expect outcome.report.verdict == :same_plan
 }
@@ -882,7 +877,7 @@ type FreakCycleRun { number: Int, delay: F64, runs: Int = 0 }
 FreakCycleRun is Simulator {
   fn run(edit self, plan: Plan, _seed: Int) -> Reply {
     @runs += 1
-    :delays(if @runs == @number { [@delay] } else { best_at_80(F64(plan.cycle)) })
+    :delays(if @runs == @number { [@delay] } else { best_at_80(plan) })
   }
 }
 
@@ -954,23 +949,17 @@ test "on any road, with any range of cycles, only safe plans with allowed cycles
   }
 }
 
-// A main road whose delay depends on the cycle and the first green.
-type ByGreen { delay: fn(F64, F64) -> F64 }
+fn rest_of_cycle(plan: Plan) -> List<F64> { [F64(plan.cycle - greens_of(plan)[0])] }
+fn first_green(plan: Plan) -> List<F64> { [F64(greens_of(plan)[0])] }
 
-ByGreen is Simulator {
-  fn run(self, plan: Plan, _seed: Int) -> Reply {
-    :delays([@delay(F64(plan.cycle), F64(plan.junctions[0].phases[0].green))])
-  }
+fn falling_with_both(plan: Plan) -> List<F64> {
+  [3600.0 / F64(plan.cycle) + F64(100 - greens_of(plan)[0]) / 10.0]
 }
-
-fn rest_of_cycle(cycle: F64, green: F64) -> F64 { cycle - green }
-fn first_green(_cycle: F64, green: F64) -> F64 { green }
-fn falling_with_both(cycle: F64, green: F64) -> F64 { 3600.0 / cycle + (100.0 - green) / 10.0 }
 
 fn plans_run() -> List<Plan> { Simulator.run.calls.map(call => call.args.plan) }
 
 test "the search goes right up to the cap, and no further"
-    with Simulator = ByGreen { delay: rest_of_cycle } {
+    with Simulator = Formula { delays: rest_of_cycle } {
   outcome = tune(one_junction(90), [main_road], Options { max_red: 50 })
 
   expect plans_run().size == 700
@@ -980,7 +969,7 @@ test "the search goes right up to the cap, and no further"
 }
 
 test "with no cap, or the longest, only the minimums stop the search"
-    with Simulator = ByGreen { delay: rest_of_cycle } {
+    with Simulator = Formula { delays: rest_of_cycle } {
   outcome = tune(one_junction(90), [main_road], Options { max_red: each(0, 600) })
   expect greens_of(outcome.plan) == [65, 15]
   expect outcome.report.verdict == :adopted and outcome.report.overall.gain == 25.0
@@ -989,7 +978,7 @@ test "with no cap, or the longest, only the minimums stop the search"
 fn plan_with_red_of_65() -> Plan { plan_of([(60, 15, 5), (20, 15, 5)]) }
 
 test "our plan may be over the cap, and is still measured as we gave it"
-    with Simulator = ByGreen { delay: first_green } {
+    with Simulator = Formula { delays: first_green } {
   outcome = tune(plan_with_red_of_65(), [main_road], Options { max_red: 50 })
 
   plans = plans_run()
@@ -1000,7 +989,7 @@ test "our plan may be over the cap, and is still measured as we gave it"
 }
 
 test "our plan is kept unless it's beaten, even if it's over the cap"
-    with Simulator = ByGreen { delay: rest_of_cycle } {
+    with Simulator = Formula { delays: rest_of_cycle } {
   outcome = tune(plan_with_red_of_65(), [main_road], Options { max_red: 50 })
 
   expect greens_of(outcome.challenger) == [45, 35]
@@ -1009,7 +998,7 @@ test "our plan is kept unless it's beaten, even if it's over the cap"
 }
 
 test "each phase's red leaves out its own clearance"
-    with Simulator = ByGreen { delay: rest_of_cycle } {
+    with Simulator = Formula { delays: rest_of_cycle } {
   existing = plan_of([(50, 20, 6), (30, 12, 4), (25, 12, 5)])
   outcome = tune(existing, [main_road], Options { max_red: 95 })
 
@@ -1018,7 +1007,7 @@ test "each phase's red leaves out its own clearance"
 }
 
 test "the cap holds while the cycle is tuned"
-    with Simulator = ByGreen { delay: falling_with_both } {
+    with Simulator = Formula { delays: falling_with_both } {
   outcome = tune(one_junction(90), [main_road], Options { ..cycles_from(60, 100, 5), max_red: 60 })
 
   expect plans_run().flat_map(greens_of).all(green => green <= 55)
@@ -1028,7 +1017,7 @@ test "the cap holds while the cycle is tuned"
 }
 
 test "cycles that are too long to meet the cap are left out, even if one is ours"
-    with Simulator = ByCycle { delays: falling_with_cycle } {
+    with Simulator = Formula { delays: falling_with_cycle } {
   options = Options { ..cycles_from(60, 180), max_red: 60 }
   outcome = tune(one_junction(each(90, 150)), [main_road], options)
 
@@ -1037,7 +1026,7 @@ test "cycles that are too long to meet the cap are left out, even if one is ours
 }
 
 test "a cap that only our plan meets gives the same plan"
-    with Simulator = ByGreen { delay: rest_of_cycle } {
+    with Simulator = Formula { delays: rest_of_cycle } {
   expect tune(one_junction(90), [main_road], Options { max_red: 45 }).report.verdict == :same_plan
 }
 
@@ -1096,7 +1085,7 @@ test "a cap is refused only if no plan meets it, and is otherwise met" (seed: i3
 }
 
 test "if our plan is over the cap, the search starts at a cycle that keeps its greens' shares"
-    with Simulator = ByCycle { delays: share_of_cycle(_, 0.0) } {
+    with Simulator = Formula { delays: share_of_cycle(_, 0.0) } {
   existing = plan_of([(80, 15, 0), (40, 15, 0)])
   outcome = tune(existing, [main_road], Options { ..cycles_from(60, 180), max_red: 60 })
   expect outcome.challenger == plan_of([(60, 15, 0), (30, 15, 0)])
@@ -1153,7 +1142,7 @@ test "on any busy junction, with any cap, the challenger is near the best plan w
 }
 
 test "a steady side road is trimmed to exactly its limit"
-    with Simulator = SteadyRoad { extra: 1.0 } {
+    with Simulator = two_phase_waits(extra: 1.0) {
   outcome = tune(one_junction(120), [main_road, side_road(95)], Options {})
   expect outcome.report.verdict == :adopted and greens_of(outcome.challenger) == [94, 16]
   expect outcome.report.overall.existing == 63.5 and outcome.report.overall.challenger == 37.5
@@ -1163,11 +1152,12 @@ test "a steady side road is trimmed to exactly its limit"
   expect plans_run()[398..400].map(plan => greens_of(plan)[0]) == [91, 95]
 }
 
-test "a road of 200 junctions is trimmed, and a longer one isn't"
-    with Simulator = SteadyRoad { extra: 1.0 } {
+test "a road of 200 junctions is trimmed, and a longer one isn't" {
   (count, greens, delay) = each((200, (94, 94), "37.500"), (201, (48, 67), "61.470"))
   existing = even_plan(List.filled(count, 0), 120, min_green: 15)
-  outcome = tune(existing, existing.junctions.flat_map(_ => [main_road, side_road(95)]), Options {})
+  outcome = with Simulator = two_phase_waits(extra: 1.0, junction_count: count) {
+    tune(existing, existing.junctions.flat_map(_ => [main_road, side_road(95)]), Options {})
+  }
 
   found = outcome.challenger.junctions.map(signal => signal.phases[0].green).sorted()
   expect (found[0], found[count - 1]) == greens
@@ -1176,7 +1166,7 @@ test "a road of 200 junctions is trimmed, and a longer one isn't"
 }
 
 test "a search of one round stays at the cycle that's nearest to ours, or the shorter of two"
-    with Simulator = ByCycle { delays: share_of_cycle(_, 0.25) } {
+    with Simulator = Formula { delays: share_of_cycle(_, 0.25) } {
   outcome = tune(one_junction(90), [main_road], Options { ..cycles_from(60, 180, 20), rounds: 1 })
 
   expect outcome.report.verdict == :adopted and outcome.challenger == one_junction(80)
@@ -1185,7 +1175,7 @@ test "a search of one round stays at the cycle that's nearest to ours, or the sh
 }
 
 test "a challenger that only relieves a side road is reported, and not adopted"
-    with Simulator = SteadyRoad { extra: 0.0 } {
+    with Simulator = two_phase_waits(extra: 0.0) {
   outcome = tune(one_junction(90), [main_road, side_road(30)], Options {})
   expect outcome.report.verdict == :no_clear_gain and outcome.plan == one_junction(90)
   expect greens_of(outcome.challenger) == [30, 50]
