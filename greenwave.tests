@@ -6,8 +6,11 @@ import ./src/samples {
   plan_of, reds_of, side_road,
 }
 import ./src/trial { Reply }
-
-const short = Options { rounds: 40, confirmation_seeds: 10, first_seed: 100 }
+import ./tests/helpers { cycles_from, expect_safe, plan_needing_68, plans_run, refusal, short }
+import ./tests/simulators {
+  Formula, Static, Waiter, Waits, falling_with_cycle, rest_of_cycle, road_per_phase, share_of_cycle,
+  two_phase_waits,
+}
 
 test "a poor plan is replaced, and the main road gains what the side roads lose and more"
     with Simulator = FakeRoad {} {
@@ -146,14 +149,6 @@ test "an impossible delay ends the search or the confirmation, and its seed is n
   expect Simulator.run.calls.size == good_runs + 1
 }
 
-fn refusal(existing: Plan, side_limit: Int, options: Options) -> Text {
-  _ = tune(existing, approaches_of(existing, side_limit), options) catch problem {
-    return problem.message()
-  }
-
-  "accepted"
-}
-
 test "bad input is explained, and nothing is run" {
   good = even_plan([0])
   expect refusal(even_plan([0, 90]), 60, short)
@@ -197,21 +192,6 @@ fn plan_from(sketches: [JunctionSketch]) -> Plan {
   }
 
   Plan { cycle, junctions }
-}
-
-fn expect_safe(signal: Junction, rules: [Phase], cycle: Int) {
-  expect length_of(signal) == cycle and 0 <= signal.offset < cycle
-  expect signal.phases.map(phase => phase.clearance) == rules.map(phase => phase.clearance)
-  for at, phase in signal.phases { expect phase.green >= rules[at].min_green }
-}
-
-// Reports delays that have nothing to do with the plan, from zero up to `longest`.
-type Static { rng: random.Rng, longest: F64 }
-
-Static is Simulator {
-  fn run(edit self, plan: Plan, _seed: Int) -> Reply {
-    :delays(List.filled_by(2 * plan.junctions.size, _ => @longest * @rng.float()))
-  }
 }
 
 test "on any road, with any delays, only safe plans are run" (
@@ -452,38 +432,6 @@ test "however much a side road varies, the search aims it about where the rule f
   expect (left.sum() / F64(left.size) - room).abs() <= tolerance
 }
 
-// A road that waits for the cycle less the greens of its `phases`. Its delay is `share` times that
-// wait, plus `extra`.
-type Waiter { phases: List<Int>, junction: Int = 0, share: F64 = 1.0, extra: F64 = 0.0 }
-
-fn Waiter.delay(self, plan: Plan) -> F64 {
-  green = @phases.sum(at => plan.junctions[@junction].phases[at].green)
-  @share * F64(plan.cycle - green) + @extra
-}
-
-type Waits { roads: List<Waiter> }
-
-Waits is Simulator {
-  fn run(self, plan: Plan, _seed: Int) -> Reply { :delays(@roads.map(road => road.delay(plan))) }
-}
-
-// Each junction's first phase serves a main road, and each of the others serves a side road.
-fn road_per_phase(junction_count: Size, phase_count: Size, main_share: F64, extra: F64) -> Waits {
-  var roads = List<Waiter>()
-  for at in 0..junction_count {
-    roads.push(Waiter { junction: at, phases: [0], share: main_share })
-    for phase in 1..phase_count { roads.push(Waiter { junction: at, phases: [phase], extra }) }
-  }
-
-  Waits { roads }
-}
-
-// For junctions of two phases, where the side road's delay is the first green plus `extra`. Its
-// wait also has two clearances of 5 seconds, which are taken off.
-fn two_phase_waits(extra: F64, junction_count: Size = 1, main_share: F64 = 1.0) -> Waits {
-  road_per_phase(junction_count, 2, main_share, extra - 10.0)
-}
-
 // The longest first green is 95, where the side road waits 96 seconds.
 test "a steady side road ends within a limit that's reached just before its minimum green"
     with Simulator = two_phase_waits(extra: 1.0) {
@@ -641,20 +589,6 @@ test "steady side roads keep the limits that our plan meets, whatever phases and
   }
 }
 
-fn cycles_from(min_cycle: Int, max_cycle: Int, cycle_step: Int = 0) -> Options {
-  Options { min_cycle, max_cycle, cycle_step }
-}
-
-// A road with no noise, whose delays follow from the plan alone.
-type Formula { delays: fn(Plan) -> List<F64> }
-
-Formula is Simulator {
-  fn run(self, plan: Plan, _seed: Int) -> Reply { :delays(@delays(plan)) }
-}
-
-fn share_of_cycle(plan: Plan, share: F64) -> List<F64> { [share * F64(plan.cycle)] }
-fn falling_with_cycle(plan: Plan) -> List<F64> { [3000.0 / F64(plan.cycle)] }
-
 test "a plan at another cycle is confirmed against ours as we gave it"
     with Simulator = Formula { delays: share_of_cycle(_, 0.2) } {
   existing = even_plan([130], 150, min_green: 15)
@@ -719,12 +653,6 @@ test "a bad range of cycles is explained, and nothing is run" {
 
 test "the widest range gives an outcome, with any step" with Simulator = FakeRoad {} {
   expect refusal(one_junction(90), 50, cycles_from(1, 600, each(0, 600))) == "accepted"
-}
-
-// Its second junction needs 68 seconds for its minimums and clearances.
-fn plan_needing_68() -> Plan {
-  second = plan_of([(45, 20, 5), (30, 18, 5), (30, 15, 5)])
-  Plan { cycle: 120, junctions: one_junction(120).junctions + second.junctions }
 }
 
 test "if no cycle is allowed, the refusal says how long one has to be" {
@@ -949,14 +877,11 @@ test "on any road, with any range of cycles, only safe plans with allowed cycles
   }
 }
 
-fn rest_of_cycle(plan: Plan) -> List<F64> { [F64(plan.cycle - greens_of(plan)[0])] }
 fn first_green(plan: Plan) -> List<F64> { [F64(greens_of(plan)[0])] }
 
 fn falling_with_both(plan: Plan) -> List<F64> {
   [3600.0 / F64(plan.cycle) + F64(100 - greens_of(plan)[0]) / 10.0]
 }
-
-fn plans_run() -> List<Plan> { Simulator.run.calls.map(call => call.args.plan) }
 
 test "the search goes right up to the cap, and no further"
     with Simulator = Formula { delays: rest_of_cycle } {
