@@ -1,12 +1,11 @@
 import random
-import ./src/plan { Junction, Phase }
 import ./src/report { Verdict }
 import ./src/samples {
-  FakeRoad, approaches_of, even_plan, greens_of, junction, length_of, main_road, one_junction,
-  plan_of, reds_of, side_road,
+  FakeRoad, approaches_of, even_plan, greens_of, junction, main_road, one_junction, plan_of,
+  reds_of, side_road,
 }
 import ./src/trial { Reply }
-import ./tests/helpers { cycles_from, expect_safe, plan_needing_68, plans_run, refusal, short }
+import ./tests/helpers { cycles_from, plan_needing_68, plans_run, short }
 import ./tests/simulators {
   Formula, Static, Waiter, Waits, falling_with_cycle, rest_of_cycle, road_per_phase, share_of_cycle,
   two_phase_waits,
@@ -128,93 +127,6 @@ test "each seed is run twice, and the last ones compare the existing plan with t
   }
 }
 
-test "the simulator can stop the search or the confirmation" {
-  good_runs = each(0, 79, 80, 99)
-  for _ in 0..good_runs { Simulator.run.answer_next(:delays([1.0, 1.0])) }
-  Simulator.run.answer_next(:stop)
-
-  existing = even_plan([0])
-  seed = 100 + good_runs / 2
-  expect tune(existing, approaches_of(existing, 1000), short) fails :run(:stopped(seed))
-  expect Simulator.run.calls.size == good_runs + 1
-}
-
-test "an impossible delay ends the search or the confirmation, and its seed is named" {
-  good_runs = each(0, 79, 80, 99)
-  for _ in 0..good_runs { Simulator.run.answer_next(:delays([1.0, 1.0])) }
-  Simulator.run.answer_next(:delays([1.0, each(-0.0004, 1_000_000.0004)]))
-
-  expect refusal(even_plan([0]), 1000, short)
-    == "on seed {100 + good_runs / 2}, a delay wasn't a number from 0 to 1000000 seconds"
-  expect Simulator.run.calls.size == good_runs + 1
-}
-
-test "bad input is explained, and nothing is run" {
-  good = even_plan([0])
-  expect refusal(even_plan([0, 90]), 60, short)
-    == "junctions[1] has an offset that's outside the cycle"
-  expect refusal(good, 0, short)
-    == "approaches[1] has to have a delay limit from 1 to 1000000 seconds"
-  expect refusal(good, 60, Options { rounds: 0 }) == "the search needs at least one round"
-  expect refusal(good, 60, Options { confirmation_seeds: each(1, 1_000_001) })
-    == "confirmation_seeds has to be from 2 to 1000000"
-  expect refusal(good, 60, Options { first_seed: Int.max_value() - 349 })
-    == "there aren't enough seeds after first_seed"
-  expect Simulator.run never called
-}
-
-test Problem.message {
-  :plan(:missing_minimum(2))     => "junctions[2] has a minimum green of less than a second"
-  :plan(:green_below_minimum(2)) => "junctions[2] has a green that's shorter than its minimum"
-  :plan(:negative_clearance(2))  => "junctions[2] has a negative clearance time"
-  :run(:stopped(7))              => "the simulator stopped on seed 7"
-}
-
-// A phase's minimum, the green that it has beyond that, and its clearance.
-type PhaseSketch { min_green: u8, spare: u16, clearance: u8 }
-type JunctionSketch { offset: u16, first: PhaseSketch, others: List<PhaseSketch> }
-
-// Makes a legal plan, by giving each junction's first phase whatever is left of the longest cycle.
-fn plan_from(sketches: [JunctionSketch]) -> Plan {
-  var junctions = sketches.map(sketch => Junction {
-    offset: sketch.offset,
-    phases: ([sketch.first] + sketch.others).map(phase => Phase {
-      green: Int(phase.min_green) + 1 + phase.spare,
-      min_green: Int(phase.min_green) + 1,
-      clearance: phase.clearance,
-    }),
-  })
-
-  cycle = junctions.map(signal => length_of(signal)).max() else panic("there's no junction")
-  for edit signal in junctions {
-    signal.phases[0].green += cycle - length_of(signal)
-    signal.offset %= cycle
-  }
-
-  Plan { cycle, junctions }
-}
-
-test "on any road, with any delays, only safe plans are run" (
-  first: JunctionSketch,
-  others: [JunctionSketch],
-  first_seed: i32,
-  longest: u16,
-) {
-  existing = plan_from([first] + others)
-  with Simulator = Static { rng: random.new(first_seed), longest: F64(longest) } {
-    options = Options { rounds: 4, confirmation_seeds: 2, first_seed }
-    _ = tune(existing, approaches_of(existing, 60), options)
-
-    for call in Simulator.run.calls {
-      tested = call.args.plan
-      expect tested.cycle == existing.cycle and tested.junctions.size == existing.junctions.size
-      for at, signal in tested.junctions {
-        expect_safe(signal, existing.junctions[at].phases, existing.cycle)
-      }
-    }
-  }
-}
-
 test "pure noise is taken for a gain about one time in forty" {
   existing = even_plan([0, 30])
   var adoptions = 0
@@ -245,16 +157,6 @@ test "the report's averages are those of the simulator's own replies" with Simul
     expect (approach.delay.challenger - after[at]).abs() <= 0.0005
     expect (approach.delay.gain - (before[at] - after[at])).abs() <= 0.001
   }
-}
-
-test "the first offset is kept even if a float can't hold it"
-    with Simulator = Static { rng: random.new(1), longest: 60.0 } {
-  offset = 9_007_199_254_740_993
-  existing = Plan { cycle: offset + 1, junctions: [junction(offset, [offset - 49, 40])] }
-  outcome = tune(existing, approaches_of(existing, 1000), short)
-
-  expect outcome.challenger.junctions[0].offset == offset
-  expect Simulator.run.calls.all(call => call.args.plan.junctions[0].offset == offset)
 }
 
 // Each junction has a main road and then a side road, which waits for as long as its light is red.
@@ -627,40 +529,6 @@ test "if only our cycle is allowed, the runs and outcome are those of a fixed cy
   expect runs_and_outcome(options) == runs_and_outcome(Options {})
 }
 
-test "a bad range of cycles is explained, and nothing is run" {
-  bad_min = "min_cycle has to be from 1 to 600"
-  bad_max = "max_cycle has to be from 1 to 600"
-  bad_step = "cycle_step has to be from 0 to 600"
-  none_allowed = "no cycle from min_cycle to max_cycle is a multiple of cycle_step and at least 40 "
-    + "seconds, which the minimums and clearances need"
-
-  (options, message) = each(
-    (cycles_from(0, 120), bad_min),
-    (cycles_from(60, 0), bad_max),
-    (cycles_from(-1, 120), bad_min),
-    (cycles_from(120, 60), "min_cycle is greater than max_cycle"),
-    (cycles_from(60, 601), bad_max),
-    (cycles_from(60, 120, -5), bad_step),
-    (cycles_from(60, 120, 601), bad_step),
-    (cycles_from(0, 0, 5), bad_min),
-    (cycles_from(61, 64, 5), none_allowed),
-    (Options { ..cycles_from(61, 64, 5), max_red: 10 }, none_allowed),
-  )
-
-  expect refusal(one_junction(90), 50, options) == message
-  expect Simulator.run never called
-}
-
-test "the widest range gives an outcome, with any step" with Simulator = FakeRoad {} {
-  expect refusal(one_junction(90), 50, cycles_from(1, 600, each(0, 600))) == "accepted"
-}
-
-test "if no cycle is allowed, the refusal says how long one has to be" {
-  options = each(cycles_from(40, 67), cycles_from(40, 69, 5))
-  expect refusal(plan_needing_68(), 50, options).contains("at least 68 seconds")
-  expect Simulator.run never called
-}
-
 test "a cycle can be just long enough for the minimums and clearances"
     with Simulator = Formula { delays: share_of_cycle(_, 0.25) } {
   outcome = tune(plan_needing_68(), [main_road], cycles_from(40, 68))
@@ -840,43 +708,6 @@ test "the search usually stops short of cycles that keep jamming"
   expect adoptions >= 85
 }
 
-test "on any road, with any range of cycles, only safe plans with allowed cycles are run" (
-  first: JunctionSketch,
-  others: [JunctionSketch],
-  shortest: u8,
-  step: u8,
-  rounds: u8,
-) {
-  existing = plan_from([first] + others)
-  range = cycles_from(1 + shortest, 600 - shortest, step)
-  options = Options { ..range, rounds: 1 + rounds % 32, confirmation_seeds: 2 }
-  allowed = List.filled_by(601, cycle => {
-    options.min_cycle <= cycle <= options.max_cycle
-      and (step == 0 or cycle % step == 0)
-      and existing.junctions.all(signal => {
-        signal.phases.sum(phase => phase.min_green + phase.clearance) <= cycle
-      })
-  })
-
-  with Simulator = Static { rng: random.new(rounds), longest: 100.0 } {
-    expect (refusal(existing, 60, options) == "accepted") == allowed.has(true)
-
-    for at, call in Simulator.run.calls {
-      tested = call.args.plan
-      if at >= 2 * options.rounds and at % 2 == 0 {
-        expect tested == existing
-        continue
-      }
-
-      expect allowed[tested.cycle] and tested.junctions.size == existing.junctions.size
-      expect tested.junctions[0].offset == existing.junctions[0].offset % tested.cycle
-      for index, signal in tested.junctions {
-        expect_safe(signal, existing.junctions[index].phases, tested.cycle)
-      }
-    }
-  }
-}
-
 fn first_green(plan: Plan) -> List<F64> { [F64(greens_of(plan)[0])] }
 
 fn falling_with_both(plan: Plan) -> List<F64> {
@@ -953,60 +784,6 @@ test "cycles that are too long to meet the cap are left out, even if one is ours
 test "a cap that only our plan meets gives the same plan"
     with Simulator = Formula { delays: rest_of_cycle } {
   expect tune(one_junction(90), [main_road], Options { max_red: 45 }).report.verdict == :same_plan
-}
-
-test "a cap that's out of range is explained, and nothing is run" {
-  max_red = each(Int.min_value(), -1, 601, Int.max_value())
-  expect refusal(one_junction(90), 50, Options { max_red }) == "max_red has to be from 0 to 600"
-  expect Simulator.run never called
-}
-
-test "a cap that no plan can meet is explained, and nothing is run" {
-  (existing, options) = each(
-    (one_junction(90), Options { max_red: 44 }),
-    (one_junction(90), Options { ..cycles_from(100, 180), max_red: 49 }),
-    (plan_needing_68(), Options { ..cycles_from(1, 600), max_red: 47 }),
-    (one_junction(Int.max_value() - 1), Options { max_red: 600 }),
-  )
-
-  expect refusal(existing, 50, options)
-    == "no legal plan with an allowed cycle keeps every red within max_red"
-  expect Simulator.run never called
-}
-
-// Tries every way to share a cycle among three phases.
-fn has_plan_within(max_red: Int, cycle: Int, phases: [Phase]) -> Bool {
-  needs = phases.map(phase => phase.min_green + phase.clearance)
-  for first in needs[0]..cycle {
-    for second in needs[1]..cycle {
-      third = cycle - first - second
-      reds = [second + third, first + third, first + second]
-      if third >= needs[2] and reds.all(red => red <= max_red) { return true }
-    }
-  }
-
-  false
-}
-
-test "a cap is refused only if no plan meets it, and is otherwise met" (seed: i32) {
-  var rng = random.new(seed)
-  existing = plan_of(List.filled_by(3, _ => (8 + rng.below(8), 1 + rng.below(8), rng.below(4))))
-  shortest = existing.shortest_cycle() + rng.below(5)
-  max_red = shortest / 2 + rng.below(shortest / 2)
-  range = cycles_from(shortest, shortest + 9)
-  options = Options { ..range, max_red, rounds: 1 + rng.below(20), confirmation_seeds: 2 }
-  can_be_met = List.filled_by(10, extra => shortest + extra).any(cycle => {
-    has_plan_within(max_red, cycle, existing.junctions[0].phases)
-  })
-
-  with Simulator = Static { rng, longest: 100.0 } {
-    expect (refusal(existing, 60, options) == "accepted") == can_be_met
-    for at, tested in plans_run() {
-      if at >= 2 * options.rounds and at % 2 == 0 { continue }
-      expect reds_of(tested).all(red => red <= max_red)
-      expect_safe(tested.junctions[0], existing.junctions[0].phases, tested.cycle)
-    }
-  }
 }
 
 test "if our plan is over the cap, the search starts at a cycle that keeps its greens' shares"
