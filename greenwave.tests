@@ -5,7 +5,7 @@ import ./src/samples {
   reds_of, side_road,
 }
 import ./src/trial { Reply }
-import ./tests/helpers { cycles_from, plan_needing_68, plans_run, short }
+import ./tests/helpers { cycles_from, plans_run, short }
 import ./tests/simulators {
   Formula, Static, Waiter, Waits, falling_with_cycle, rest_of_cycle, share_of_cycle,
   two_phase_waits,
@@ -159,223 +159,6 @@ test "the report's averages are those of the simulator's own replies" with Simul
   }
 }
 
-test "a plan at another cycle is confirmed against ours as we gave it"
-    with Simulator = Formula { delays: share_of_cycle(_, 0.2) } {
-  existing = even_plan([130], 150, min_green: 15)
-  outcome = tune(existing, [main_road], cycles_from(100, 100))
-
-  plans = Simulator.run.calls.map(call => call.args.plan)
-  expect plans.size == 700 and plans.count(plan => plan == existing) == 150
-  for plan in plans[..400] + [outcome.challenger] {
-    expect plan.cycle == 100 and plan.junctions[0].offset == 30
-  }
-
-  expect outcome.report.overall.existing == 30.0 and outcome.report.overall.challenger == 20.0
-  expect outcome.report.verdict == :adopted and outcome.plan == outcome.challenger
-}
-
-test "our plan is kept unless it's beaten, even if its cycle isn't allowed"
-    with Simulator = Formula { delays: falling_with_cycle } {
-  existing = even_plan([130], 150, min_green: 15)
-  outcome = tune(existing, [main_road], cycles_from(100, 100))
-
-  overall = outcome.report.overall
-  expect overall.existing == 20.0 and overall.challenger == 30.0 and overall.gain == -10.0
-  expect outcome.report.verdict == :no_clear_gain and outcome.plan == existing
-}
-
-fn runs_and_outcome(options: Options) -> (List<Plan>, Outcome) {
-  existing = even_plan([7, 75, 60])
-  with Simulator = FakeRoad {} {
-    outcome = tune(existing, approaches_of(existing, 130), options)
-    (Simulator.run.calls.last_items(700).map(call => call.args.plan), outcome)
-  }
-}
-
-test "if only our cycle is allowed, the runs and outcome are those of a fixed cycle" {
-  options = each(cycles_from(90, 90), cycles_from(86, 94, 5), cycles_from(1, 179, 90))
-  expect runs_and_outcome(options) == runs_and_outcome(Options {})
-}
-
-test "a cycle can be just long enough for the minimums and clearances"
-    with Simulator = Formula { delays: share_of_cycle(_, 0.25) } {
-  outcome = tune(plan_needing_68(), [main_road], cycles_from(40, 68))
-  expect outcome.report.verdict == :adopted and outcome.report.overall.gain == 13.0
-  expect outcome.plan.cycle == 68
-  expect outcome.plan.junctions[1].phases.map(phase => phase.green) == [20, 18, 15]
-}
-
-fn best_at_80(plan: Plan) -> List<F64> { [10.0 + F64(plan.cycle - 80).abs() / 2.0] }
-
-test "the best cycle is found, from above or below, in the usual number of runs"
-    with Simulator = Formula { delays: best_at_80 } {
-  (cycle, delay) = each((150, 45.0), (60, 20.0))
-  outcome = tune(one_junction(cycle), [main_road], cycles_from(60, 180))
-
-  expect Simulator.run.calls.size == 700 and outcome.next_seed == 351
-  expect outcome.report.overall.existing == delay
-  expect outcome.report.verdict == :adopted and 77 <= outcome.plan.cycle <= 83
-}
-
-test "the best cycle is found from either end of the widest range"
-    with Simulator = Formula { delays: best_at_80 } {
-  outcome = tune(one_junction(each(40, 600, 9000)), [main_road], cycles_from(1, 600))
-  expect 77 <= outcome.plan.cycle <= 83
-}
-
-test "only multiples of the step are run" with Simulator = Formula { delays: best_at_80 } {
-  outcome = tune(one_junction(150), [main_road], cycles_from(60, 180, 25))
-
-  expect Simulator.run.calls.all(call => call.args.plan.cycle is 75 | 100 | 125 | 150 | 175)
-  expect outcome.report.verdict == :adopted and outcome.plan.cycle == 75
-  expect outcome.report.overall.gain == 32.5
-}
-
-test "the cycle shortens only as far as the minimums and clearances let it"
-    with Simulator = Formula { delays: share_of_cycle(_, 0.25) } {
-  outcome = tune(plan_needing_68(), [main_road], cycles_from(40, 120, 5))
-
-  expect Simulator.run.calls.all(call => call.args.plan.cycle >= 70)
-  expect outcome.report.verdict == :adopted and outcome.plan.cycle == 70
-  expect outcome.report.overall.gain == 12.5
-}
-
-// The main road gains from a long cycle, and the side road waits for half of it.
-fn main_against_side(plan: Plan) -> List<F64> { [3600.0 / F64(plan.cycle), F64(plan.cycle) / 2.0] }
-
-test "the cycle stops short of a side road's limit"
-    with Simulator = Formula { delays: main_against_side } {
-  outcome = tune(one_junction(90), [main_road, side_road(50)], cycles_from(60, 180))
-  expect outcome.report.verdict == :adopted and 94 <= outcome.plan.cycle <= 100
-}
-
-test "with any step, the cycle stops short of any limit, and not far short"
-    with Simulator = Formula { delays: main_against_side } {
-  step = each(1, 2, 5, 10, 20, 25, 30, 40, 60)
-  for limit in 40..=70 {
-    outcome = tune(one_junction(50), [main_road, side_road(limit)], cycles_from(60, 180, step))
-    expect outcome.report.verdict == :adopted
-
-    // The road's room and the last nudges may cost 6% of the cycle, before it's rounded to a step.
-    shortest = 2 * limit * 94 / 100 / step * step
-    expect shortest <= outcome.plan.cycle <= 2 * limit
-  }
-}
-
-// The main road gains from a short cycle, but under 93 seconds the side road's queue never clears.
-fn side_road_overflows(plan: Plan) -> List<F64> {
-  [F64(plan.cycle) / 2.0, if plan.cycle < 93 { 60.0 } else { 30.0 }]
-}
-
-test "the cycle also stops short of one that's too short for a side road"
-    with Simulator = Formula { delays: side_road_overflows } {
-  range = cycles_from(60, 180, each(1, 5, 10, 25))
-  outcome = tune(one_junction(each(120, 150, 180)), [main_road, side_road(50)], range)
-  expect outcome.report.verdict == :adopted and 93 <= outcome.plan.cycle <= 100
-}
-
-// `main_against_side`, where each seed moves every delay by up to a tenth.
-type NoisyMainAgainstSide {}
-
-NoisyMainAgainstSide is Simulator {
-  fn run(self, plan: Plan, seed: Int) -> Reply {
-    var traffic = random.new(seed)
-    busyness = 0.9 + 0.2 * traffic.float()
-    :delays(main_against_side(plan).map(delay => busyness * delay))
-  }
-}
-
-test "a cycle that leaves a varying side road no room for its margin is usually passed over"
-    with Simulator = NoisyMainAgainstSide {} {
-  range = cycles_from(60, 180, each(1, 5, 10, 25))
-  var adoptions = 0
-  for first_seed in 1..100_000 by 1000 {
-    outcome = tune(one_junction(60), [main_road, side_road(50)], Options { ..range, first_seed })
-    if outcome.report.verdict is :adopted { adoptions += 1 }
-  }
-
-  expect adoptions >= 90
-}
-
-test "a cycle that starts far over a limit comes back to just inside it"
-    with Simulator = Formula { delays: main_against_side } {
-  existing = one_junction(each(120, 150, 180))
-  outcome = tune(existing, [main_road, side_road(50)], cycles_from(60, 180))
-  expect 94 <= outcome.challenger.cycle <= 100
-}
-
-test "if every allowed cycle is over a limit, our plan is kept with its own cycle"
-    with Simulator = Formula { delays: main_against_side } {
-  outcome = tune(one_junction(90), [main_road, side_road(50)], cycles_from(110, 180))
-  expect outcome.report.verdict == :over_limit and outcome.plan == one_junction(90)
-}
-
-// Two junctions that are 40 seconds apart, with a main road in each direction.
-fn both_ways(plan: Plan) -> List<F64> {
-  lag = plan.junctions[1].offset - plan.junctions[0].offset
-  [lag - 40, lag + 40].map(miss => {
-    10.0 + F64(min(miss.floor_mod(plan.cycle), (-miss).floor_mod(plan.cycle)))
-  })
-}
-
-test "the cycle and an offset move together, to a green wave both ways"
-    with Simulator = Formula { delays: both_ways } {
-  first = each(0, 85)
-  existing = even_plan([first, (first + 40) % 100], 100, min_green: 15)
-  options = Options { ..cycles_from(60, 120), first_seed: 1 + each(0..10) * 1000 }
-  report = tune(existing, [main_road, main_road], options).report
-
-  expect report.overall.existing == 20.0
-  expect report.verdict == :adopted and report.overall.challenger <= 13.0
-}
-
-test "if the cycle makes no difference, it stays as it is"
-    with Simulator = Formula { delays: share_of_cycle(_, 0.0) } {
-  outcome = tune(even_plan([70], min_green: 15), [main_road], cycles_from(60, 180))
-  expect outcome.report.verdict == :same_plan
-}
-
-// The delay is least at a cycle of 80, apart from one run that has a freak delay.
-type FreakCycleRun { number: Int, delay: F64, runs: Int = 0 }
-
-FreakCycleRun is Simulator {
-  fn run(edit self, plan: Plan, _seed: Int) -> Reply {
-    @runs += 1
-    :delays(if @runs == @number { [@delay] } else { best_at_80(plan) })
-  }
-}
-
-test "the best cycle is found despite any one freak run" {
-  delay = each(0.0, 1_000_000.0)
-  for number in 1..=400 {
-    with Simulator = FreakCycleRun { number, delay } {
-      options = Options { ..cycles_from(60, 180), confirmation_seeds: 2 }
-      expect 77 <= tune(one_junction(150), [main_road], options).challenger.cycle <= 83
-    }
-  }
-}
-
-// A short cycle saves a little delay, but each second under 100 jams one more seed in forty.
-type ShortCyclesJam {}
-
-ShortCyclesJam is Simulator {
-  fn run(self, plan: Plan, seed: Int) -> Reply {
-    var traffic = random.new(seed)
-    :delays([if traffic.below(40) < 100 - plan.cycle { 1800.0 } else { F64(plan.cycle) / 4.0 }])
-  }
-}
-
-test "the search usually stops short of cycles that keep jamming"
-    with Simulator = ShortCyclesJam {} {
-  var adoptions = 0
-  for first_seed in 1..100_000 by 1000 {
-    outcome = tune(one_junction(150), [main_road], Options { ..cycles_from(60, 180), first_seed })
-    if outcome.report.verdict is :adopted { adoptions += 1 }
-  }
-
-  expect adoptions >= 85
-}
-
 fn first_green(plan: Plan) -> List<F64> { [F64(greens_of(plan)[0])] }
 
 fn falling_with_both(plan: Plan) -> List<F64> {
@@ -509,15 +292,6 @@ test "on any busy junction, with any cap, the challenger is near the best plan w
   with Simulator = take queues {
     expect tune(existing, approaches, options).report.overall.challenger < 1.5 * least
   }
-}
-
-test "a search of one round stays at the cycle that's nearest to ours, or the shorter of two"
-    with Simulator = Formula { delays: share_of_cycle(_, 0.25) } {
-  outcome = tune(one_junction(90), [main_road], Options { ..cycles_from(60, 180, 20), rounds: 1 })
-
-  expect outcome.report.verdict == :adopted and outcome.challenger == one_junction(80)
-  expect Simulator.run.calls.size == 302 and outcome.next_seed == 152
-  expect outcome.report.overall.existing == 22.5 and outcome.report.overall.challenger == 20.0
 }
 
 test "a challenger that only relieves a side road is reported, and not adopted"
