@@ -5,6 +5,7 @@
 #include <thread>
 
 #include "check.hpp"
+#include "test_options.hpp"
 
 using namespace greenwave;
 
@@ -12,6 +13,10 @@ namespace {
 
 const Plan existing{90, {{17, {{40, 12, 4}, {40, 15, 6}}}}};
 const std::vector<Approach> approaches{main_road(900), side_road(100, 60)};
+
+// Its confirmation starts at seed 700.
+const auto short_tuning =
+    defaults().with_rounds(100).with_confirmation_seeds(7).with_first_seed(600);
 
 // The main road's delay is least when its green is `best_green`.
 Simulator favoring(int64_t best_green) {
@@ -36,7 +41,7 @@ std::string error_of(const Plan &plan, const std::vector<Approach> &roads,
 }
 
 void test_adopted_outcome() {
-  Outcome outcome = tune(existing, approaches, favoring(50), {100, 7, 600, 0, 0, 0, 0});
+  Outcome outcome = tune(existing, approaches, favoring(50), short_tuning);
   CHECK(outcome.verdict == Verdict::adopted);
   CHECK(numbers_of(outcome.plan) == numbers_of({90, {{17, {{50, 12, 4}, {30, 15, 6}}}}}));
   CHECK(std::abs(outcome.overall.gain - 90) < 1e-9);
@@ -62,7 +67,7 @@ void test_gain_within_its_margin() {
     return delays;
   };
 
-  Outcome outcome = tune(existing, approaches, simulate, {100, 2, 600, 0, 0, 0, 0});
+  Outcome outcome = tune(existing, approaches, simulate, short_tuning.with_confirmation_seeds(2));
   CHECK(outcome.verdict == Verdict::no_clear_gain);
   CHECK(numbers_of(outcome.plan) == numbers_of(existing));
   CHECK(outcome.approaches[0].delay.gain == 55 && outcome.overall.gain == 49.5);
@@ -76,8 +81,8 @@ void test_flagged_by_its_margin() {
     return std::vector<double>{favoring(50)(plan, 0)[0], 28.0 + 2 * (seed % 2)};
   };
 
-  Outcome outcome =
-      tune(existing, {main_road(900), side_road(100, 41)}, simulate, {100, 2, 600, 0, 0, 0, 0});
+  auto options = short_tuning.with_confirmation_seeds(2);
+  Outcome outcome = tune(existing, {main_road(900), side_road(100, 41)}, simulate, options);
   const ApproachReport &side = outcome.approaches[1];
   CHECK(outcome.verdict == Verdict::over_limit && side.is_over_limit);
   CHECK(side.delay.challenger == 29 && std::abs(side.challenger_margin - 12.706) < 1e-9);
@@ -104,12 +109,21 @@ void test_errors() {
   }
 }
 
+// A caller may list the options in braces, so their order is part of the interface.
+void test_order_of_options() {
+  Options listed{1, 2, 3, 4, 5, 6, 7};
+  CHECK(listed.rounds == 1 && listed.confirmation_seeds == 2 && listed.first_seed == 3);
+  CHECK(listed.min_cycle == 4 && listed.max_cycle == 5 && listed.cycle_step == 6);
+  CHECK(listed.max_red == 7);
+}
+
 void test_cycle_options() {
-  Outcome outcome = tune(existing, approaches, favoring(50), {100, 7, 600, 101, 149, 60, 0});
+  auto options = short_tuning.with_cycles(101, 149, 60);
+  Outcome outcome = tune(existing, approaches, favoring(50), options);
   CHECK(numbers_of(outcome.plan) == numbers_of({120, {{17, {{50, 12, 4}, {60, 15, 6}}}}}));
 
   try {
-    tune(existing, approaches, favoring(50), {100, 7, 600, 1, 36, 0, 0});
+    tune(existing, approaches, favoring(50), short_tuning.with_cycles(1, 36));
     CHECK(false);
   } catch (const Error &error) {
     CHECK(std::string(error.what()).find("at least 37 seconds") != std::string::npos);
@@ -117,12 +131,12 @@ void test_cycle_options() {
 }
 
 void test_max_red_option() {
-  Outcome outcome = tune(existing, approaches, favoring(50), {100, 7, 600, 0, 0, 0, 51});
+  Outcome outcome = tune(existing, approaches, favoring(50), short_tuning.with_max_red(51));
   CHECK(numbers_of(outcome.plan) == numbers_of({90, {{17, {{47, 12, 4}, {33, 15, 6}}}}}));
 
   for (int64_t max_red : {-1, 44, 601}) {
     try {
-      tune(existing, approaches, favoring(50), {100, 7, 600, 0, 0, 0, max_red});
+      tune(existing, approaches, favoring(50), short_tuning.with_max_red(max_red));
       CHECK(false);
     } catch (const Error &error) {
       CHECK(std::string(error.what()).find("max_red") != std::string::npos);
@@ -258,6 +272,7 @@ int main() {
   test_flagged_by_its_margin();
   test_plan_with_no_spare_time();
   test_errors();
+  test_order_of_options();
   test_cycle_options();
   test_max_red_option();
   test_simulator_throws();

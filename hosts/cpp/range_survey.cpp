@@ -2,6 +2,7 @@
 #include <future>
 
 #include "check.hpp"
+#include "test_options.hpp"
 #include "traffic.hpp"
 
 using namespace greenwave;
@@ -58,8 +59,8 @@ Delays tune_both_ways(int64_t seed) {
     bool is_adopted = outcome.verdict == Verdict::adopted;
     return is_adopted ? outcome.overall.challenger : outcome.overall.existing;
   };
-  return {delay_with({200, 150, 1000 * seed, 0, 0, 0, 0}),
-          delay_with({200, 150, 1000 * seed, 60, 180, 5, 0})};
+  return {delay_with(defaults().with_first_seed(1000 * seed)),
+          delay_with(defaults().with_first_seed(1000 * seed).with_usual_cycles())};
 }
 
 }  // namespace

@@ -6,6 +6,7 @@
 
 #include "check.hpp"
 #include "demo_road.hpp"
+#include "test_options.hpp"
 #include "traffic.hpp"
 
 using namespace greenwave;
@@ -123,7 +124,7 @@ void check_holds_up(const Road &road, const Outcome &outcome) {
 }
 
 void test_road(const Road &road, int64_t rounds) {
-  Outcome outcome = tune_watched(road, {rounds, 30, 1, 0, 0, 0, 0});
+  Outcome outcome = tune_watched(road, defaults().with_rounds(rounds).with_confirmation_seeds(30));
   CHECK(outcome.verdict == Verdict::adopted);
   check_holds_up(road, outcome);
 }
@@ -155,7 +156,7 @@ void test_tight_limits(int percent, int fewest_adopted, double most_delay) {
   for (int64_t seed = 1; seed <= road_count; seed++) {
     Road road = random_road(5, seed);
     tighten_limits(road, percent);
-    Outcome outcome = tune_watched(road, {200, 150, 1000 * seed, 0, 0, 0, 0});
+    Outcome outcome = tune_watched(road, defaults().with_first_seed(1000 * seed));
     bool is_adopted = outcome.verdict == Verdict::adopted;
     adopted += is_adopted;
     delay += (is_adopted ? outcome.overall.challenger : outcome.overall.existing) / road_count;
@@ -203,8 +204,9 @@ struct CycleComparison {
 CycleComparison compare_cycles(int64_t seed) {
   Road road = at_cycle(random_road(6, seed), 120 + 10 * (seed % 7));
   tighten_limits(road, 20);
+  auto options = defaults().with_first_seed(1000 * seed);
   auto delay_when_fixed = [&](const Road &start) {
-    return overall_delay(road, tune_watched(start, {200, 150, 1000 * seed, 0, 0, 0, 0}).plan);
+    return overall_delay(road, tune_watched(start, options).plan);
   };
 
   double best_of_five = INFINITY;
@@ -212,7 +214,7 @@ CycleComparison compare_cycles(int64_t seed) {
     best_of_five = std::min(best_of_five, delay_when_fixed(at_cycle(road, cycle)));
   }
 
-  Outcome tuned = tune_watched(road, {200, 150, 1000 * seed, 60, 180, 5, 0});
+  Outcome tuned = tune_watched(road, options.with_usual_cycles());
   return {delay_when_fixed(road), best_of_five, overall_delay(road, tuned.plan),
           tuned.verdict == Verdict::adopted};
 }
@@ -240,7 +242,7 @@ void test_tuned_cycles() {
 }
 
 void test_capped_demo_road() {
-  Outcome outcome = tune_watched({demo::corridor, demo::existing}, {200, 150, 1, 0, 0, 0, 85});
+  Outcome outcome = tune_watched({demo::corridor, demo::existing}, defaults().with_max_red(85));
   CHECK(longest_red(demo::existing) == 85 && longest_red(outcome.plan) == 85);
   CHECK(outcome.verdict == Verdict::adopted && outcome.overall.challenger < 20);
 }
@@ -249,9 +251,10 @@ void test_capped_demo_road() {
 // greens. A search that stalls there leaves about 19 seconds of delay.
 void test_tight_cap() {
   const int road_count = 10;
+  auto options = defaults().with_confirmation_seeds(30).with_usual_cycles().with_max_red(60);
   double delay = 0;
   for (int64_t seed = 1; seed <= road_count; seed++) {
-    Outcome outcome = tune_watched(random_road(6, seed), {200, 30, 1000 * seed, 60, 180, 5, 60});
+    Outcome outcome = tune_watched(random_road(6, seed), options.with_first_seed(1000 * seed));
     delay += outcome.overall.challenger / road_count;
   }
 
@@ -271,8 +274,9 @@ void test_extremes(int junction_count, int64_t confirmation_seeds, bool tunes_cy
     return delays;
   };
 
-  Options options{200, confirmation_seeds, INT64_MAX - 200 - confirmation_seeds, 0, 0, 0, 0};
-  if (tunes_cycle) options.min_cycle = 1, options.max_cycle = 600;
+  auto options = defaults().with_confirmation_seeds(confirmation_seeds);
+  options.first_seed = INT64_MAX - options.rounds - confirmation_seeds;
+  if (tunes_cycle) options = options.with_cycles(1, 600);
   Outcome outcome = tune(existing, approaches, simulate, options);
   CHECK(outcome.verdict == Verdict::adopted && outcome.next_seed == INT64_MAX);
   check_safe(outcome.plan, existing, options);
@@ -311,15 +315,15 @@ int64_t milliseconds(double seconds) { return std::llround(1000 * seconds); }
 // These only change when the search is meant to.
 void test_demo_road_is_pinned() {
   const uint64_t at_fixed_cycle = 4742467812004506551u;
-  CHECK(demo_hash(default_options()).hash == at_fixed_cycle);
-  CHECK(demo_hash({200, 150, 1, 120, 120, 0, 0}).hash == at_fixed_cycle);
-  CHECK(demo_hash({200, 150, 1, 60, 180, 5, 0}).hash == 9449089453620141258u);
+  CHECK(demo_hash(defaults()).hash == at_fixed_cycle);
+  CHECK(demo_hash(defaults().with_cycles(120, 120)).hash == at_fixed_cycle);
+  CHECK(demo_hash(defaults().with_usual_cycles()).hash == 9449089453620141258u);
 
-  auto [capped, capped_hash] = demo_hash({200, 150, 1, 0, 0, 0, 85});
+  auto [capped, capped_hash] = demo_hash(defaults().with_max_red(85));
   CHECK(capped_hash == 5995997846144884552u && milliseconds(capped.overall.existing) == 34'513);
   CHECK(milliseconds(capped.overall.challenger) == 14'150);
 
-  auto [tight, tight_hash] = demo_hash({200, 150, 1, 60, 180, 5, 60});
+  auto [tight, tight_hash] = demo_hash(defaults().with_usual_cycles().with_max_red(60));
   CHECK(tight_hash == 1664407630636840161u && tight.plan.cycle == 75);
   CHECK(milliseconds(tight.overall.challenger) == 18'258);
 }

@@ -4,6 +4,7 @@
 
 #include "check.hpp"
 #include "demo_road.hpp"
+#include "test_options.hpp"
 #include "traffic.hpp"
 
 using namespace greenwave;
@@ -39,7 +40,8 @@ Tally tune_twenty_times(const traffic::Corridor &corridor, const Plan &existing,
 void test_jam_is_cleared(int64_t max_red) {
   traffic::Corridor corridor{3400, 1100, {{"", 0, {{"", 300, 60}}}}};
   Plan existing{120, {{0, {{55, 15, 5}, {55, 15, 5}}}}};
-  auto delays = tune_twenty_times(corridor, existing, {200, 150, 1, 60, 180, 5, max_red}).delays;
+  auto options = defaults().with_usual_cycles().with_max_red(max_red);
+  auto delays = tune_twenty_times(corridor, existing, options).delays;
   CHECK(std::count_if(delays.begin(), delays.end(), [](double delay) { return delay < 15; }) >= 18);
 }
 
@@ -48,7 +50,7 @@ void test_jam_is_cleared(int64_t max_red) {
 void test_quiet_side_road() {
   traffic::Corridor corridor{1700, 600, {{"", 0, {{"", 10, 80}}}}};
   Plan existing{160, {{0, {{126, 7, 4}, {26, 7, 4}}}}};
-  Tally tally = tune_twenty_times(corridor, existing, default_options());
+  Tally tally = tune_twenty_times(corridor, existing, defaults());
   std::printf("A quiet side road: %d adopted, %.2f s of delay\n", tally.adopted, tally.average());
   CHECK(tally.adopted >= 17 && tally.average() < 3.8);
 }
@@ -63,9 +65,10 @@ void test_demo_road(Options options, double usual_delay) {
 }  // namespace
 
 int main() {
-  test_demo_road({200, 150, 1, 0, 0, 0, 0}, 10.8);
-  test_demo_road({200, 150, 1, 0, 0, 0, 85}, 13.8);
-  for (int64_t max_red : {0, 85}) test_demo_road({200, 150, 1, 60, 180, 5, max_red}, 9.2);
+  test_demo_road(defaults(), 10.8);
+  test_demo_road(defaults().with_max_red(85), 13.8);
+  test_demo_road(defaults().with_usual_cycles(), 9.2);
+  test_demo_road(defaults().with_usual_cycles().with_max_red(85), 9.2);
   test_quiet_side_road();
   for (int64_t max_red = 55; max_red <= 70; max_red++) test_jam_is_cleared(max_red);
 }
