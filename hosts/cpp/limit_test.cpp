@@ -1,8 +1,6 @@
 // Measures how often a tuning of four junctions ends `over_limit`, for each number of phases.
-#include <future>
-
 #include "check.hpp"
-#include "traffic.hpp"
+#include "model_road.hpp"
 
 using namespace greenwave;
 
@@ -10,14 +8,14 @@ namespace {
 
 constexpr int junction_count = 4, road_count = ROAD_COUNT;
 
-struct Road {
+struct SimulatedRoad {
   Plan plan;
   std::vector<Approach> approaches;
   Simulator simulate;
 };
 
 // A road in the traffic model, with even greens, and limits 10% above today's delays.
-Road model_road(int phase_count, int64_t seed) {
+SimulatedRoad model_road(int phase_count, int64_t seed) {
   traffic::Chance chance(seed);
   auto between = [&](double low, double high) { return int64_t(chance.between(low, high + 1)); };
 
@@ -31,25 +29,15 @@ Road model_road(int phase_count, int64_t seed) {
     plan.junctions.push_back({between(0, 119), phases});
   }
 
-  const int days = 60;
-  auto approaches = corridor.approaches();
-  std::vector<double> today(approaches.size());
-  for (int64_t day = 0; day < days; day++) {
-    auto delays = corridor.simulate(plan, day - 1000);
-    for (size_t at = 0; at < today.size(); at++) today[at] += delays[at] / days;
-  }
-  for (size_t at = 0; at < today.size(); at++) {
-    auto &road = approaches[at].road;
-    if (road.kind == greenwave_Road_side) road.side = std::ceil(1.1 * today[at]);
-  }
-
-  return {plan, approaches,
+  Road road{corridor, plan};
+  tighten_limits(road, 10);
+  return {plan, road.corridor.approaches(),
           [=](const Plan &tried, int64_t day) { return corridor.simulate(tried, day); }};
 }
 
 // Each phase's road has a delay of `share` times the rest of the cycle, plus `extra`. A limit is
 // anywhere from today's delay to just past the delay at the minimum green.
-Road steady_road(int phase_count, int64_t seed) {
+SimulatedRoad steady_road(int phase_count, int64_t seed) {
   traffic::Chance chance(seed);
   auto between = [&](double low, double high) { return int64_t(chance.between(low, high + 1)); };
 
@@ -89,36 +77,37 @@ Road steady_road(int phase_count, int64_t seed) {
   return {plan, approaches, simulate};
 }
 
-struct Tally {
+// A road's first tuning, and whether a second was adopted after an `over_limit`.
+struct Attempts {
+  bool was_over_limit, is_adopted_next_time;
+  double delay;
+};
+
+Attempts tune_once_or_twice(const SimulatedRoad &road, int64_t first_seed) {
+  auto tune_from = [&](int64_t seed) {
+    return tune(road.plan, road.approaches, road.simulate, defaults().with_first_seed(seed));
+  };
+
+  Outcome first = tune_from(first_seed);
+  bool is_over_limit = first.verdict == Verdict::over_limit;
+  return {is_over_limit, is_over_limit && is_adopted(tune_from(first.next_seed)),
+          delay_to_use(first)};
+}
+
+struct Survey {
   int over_limit = 0, adopted_next_time = 0;
   double delay = 0;  // The average of the plans to use, after one tuning.
 };
 
-Tally tune_once_or_twice(const Road &road, int64_t first_seed) {
-  Options options = default_options();
-  options.first_seed = first_seed;
-  Outcome first = tune(road.plan, road.approaches, road.simulate, options);
-  if (first.verdict == Verdict::adopted) return {0, 0, first.overall.challenger};
-  if (first.verdict != Verdict::over_limit) return {0, 0, first.overall.existing};
+Survey survey(const char *kind, SimulatedRoad draw(int, int64_t), int phase_count) {
+  auto roads = in_parallel(road_count, [=](int64_t seed) {
+    return tune_once_or_twice(draw(phase_count, seed), 1000 * seed);
+  });
 
-  options.first_seed = first.next_seed;
-  Outcome second = tune(road.plan, road.approaches, road.simulate, options);
-  return {1, second.verdict == Verdict::adopted, first.overall.existing};
-}
-
-Tally survey(const char *kind, Road draw(int, int64_t), int phase_count) {
-  std::vector<std::future<Tally>> roads;
-  for (int64_t seed = 1; seed <= road_count; seed++) {
-    roads.push_back(std::async(std::launch::async, [=] {
-      return tune_once_or_twice(draw(phase_count, seed), 1000 * seed);
-    }));
-  }
-
-  Tally all;
-  for (auto &pending : roads) {
-    Tally road = pending.get();
-    all.over_limit += road.over_limit;
-    all.adopted_next_time += road.adopted_next_time;
+  Survey all;
+  for (const auto &road : roads) {
+    all.over_limit += road.was_over_limit;
+    all.adopted_next_time += road.is_adopted_next_time;
     all.delay += road.delay / road_count;
   }
 
@@ -130,7 +119,7 @@ Tally survey(const char *kind, Road draw(int, int64_t), int phase_count) {
 // A change to the search may not cost the model roads more than 5% of their usual delay.
 void test_phases(int phase_count, int most_percent_over, double usual_delay) {
   CHECK(survey("steady", steady_road, phase_count).over_limit == 0);
-  Tally model = survey("model", model_road, phase_count);
+  Survey model = survey("model", model_road, phase_count);
   CHECK(100 * model.over_limit <= most_percent_over * road_count);
   CHECK(model.delay <= 1.05 * usual_delay);
 }

@@ -1,9 +1,7 @@
 // Measures how often a range of cycles does worse than our own cycle, for README.md.
-#include <future>
+#include <cstdio>
 
-#include "check.hpp"
-#include "test_options.hpp"
-#include "traffic.hpp"
+#include "model_road.hpp"
 
 using namespace greenwave;
 
@@ -53,29 +51,18 @@ Delays tune_both_ways(int64_t seed) {
   Plan plan{10 * int64_t(chance.between(6, 16)), {}};
   for (int64_t at = 0; at <= seed % 5; at++) add_junction(corridor, plan, chance);
 
-  auto delay_with = [&](Options options) {
-    auto simulate = [&](const Plan &tried, int64_t day) { return corridor.simulate(tried, day); };
-    Outcome outcome = tune(plan, corridor.approaches(), simulate, options);
-    bool is_adopted = outcome.verdict == Verdict::adopted;
-    return is_adopted ? outcome.overall.challenger : outcome.overall.existing;
-  };
-  return {delay_with(defaults().with_first_seed(1000 * seed)),
-          delay_with(defaults().with_first_seed(1000 * seed).with_usual_cycles())};
+  auto options = defaults().with_first_seed(1000 * seed);
+  return {delay_to_use(tune_road({corridor, plan}, options)),
+          delay_to_use(tune_road({corridor, plan}, options.with_usual_cycles()))};
 }
 
 }  // namespace
 
 int main() {
   const int road_count = 500;
-  std::vector<std::future<Delays>> roads;
-  for (int64_t seed = 1; seed <= road_count; seed++) {
-    roads.push_back(std::async(std::launch::async, tune_both_ways, seed));
-  }
-
   int worse = 0, better = 0;
   Delays worst{1, 1};
-  for (auto &pending : roads) {
-    Delays road = pending.get();
+  for (Delays road : in_parallel(road_count, tune_both_ways)) {
     worse += road.ranged > 1.2 * road.fixed;
     better += road.fixed > 1.2 * road.ranged;
     if (road.ranged / road.fixed > worst.ranged / worst.fixed) worst = road;

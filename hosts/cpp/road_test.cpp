@@ -1,44 +1,16 @@
 // Tunes random roads in the traffic model, and checks each outcome from the engineers' side.
-#include <future>
 #include <map>
-#include <thread>
 #include <utility>
 
 #include "check.hpp"
 #include "demo_road.hpp"
+#include "model_road.hpp"
 #include "test_options.hpp"
-#include "traffic.hpp"
+#include "tunings.hpp"
 
 using namespace greenwave;
 
 namespace {
-
-struct Road {
-  traffic::Corridor corridor;
-  Plan plan;
-};
-
-// The greens are shared out with little regard to the traffic, and the offsets are random.
-Road random_road(int junction_count, int64_t seed) {
-  traffic::Chance chance(seed);
-  auto between = [&](double low, double high) { return int64_t(chance.between(low, high)); };
-
-  Road road{{between(1400, 2200), between(800, 1400), {}}, {120, {}}};
-  for (int at = 0; at < junction_count; at++) {
-    traffic::Crossing crossing{"", chance.between(25, 70), {}};
-    Junction junction{between(0, 120), {}};
-    if (at % 3 == 1) {
-      crossing.side_roads = {{"", between(200, 300), 55}, {"", between(100, 200), 60}};
-      junction.phases = {{50, 20, 4}, {28, 22, 5}, {27, 14, 6}};
-    } else {
-      crossing.side_roads = {{"", between(300, 600), between(35, 55)}};
-      junction.phases = {{55, 20, 4}, {55, between(14, 40), 6}};
-    }
-    road.corridor.crossings.push_back(crossing);
-    road.plan.junctions.push_back(junction);
-  }
-  return road;
-}
 
 int64_t longest_red(const Plan &plan) {
   int64_t longest = 0;
@@ -96,17 +68,6 @@ Outcome tune_watched(const Road &road, Options options) {
   return outcome;
 }
 
-// Each approach's average delay over 60 seeds.
-std::vector<double> usual_delays(const Road &road, const Plan &plan, int64_t first_seed) {
-  const int days = 60;
-  std::vector<double> averages(road.corridor.approaches().size());
-  for (int64_t seed = first_seed; seed < first_seed + days; seed++) {
-    auto delays = road.corridor.simulate(plan, seed);
-    for (size_t at = 0; at < averages.size(); at++) averages[at] += delays[at] / days;
-  }
-  return averages;
-}
-
 // Checks that an adopted plan keeps its promises on seeds that the library never saw.
 void check_holds_up(const Road &road, const Outcome &outcome) {
   auto approaches = road.corridor.approaches();
@@ -136,31 +97,13 @@ void test_jammed_road(int64_t seed) {
   test_road(road, 200);
 }
 
-// Sets each side road's limit this far above its delay today, rounded up to a whole second.
-void tighten_limits(Road &road, int percent) {
-  auto today = usual_delays(road, road.plan, -1000);
-  size_t at = 0;
-  for (auto &crossing : road.corridor.crossings) {
-    at += 2;  // The main road's two approaches come first.
-    for (auto &side : crossing.side_roads) {
-      side.delay_limit = std::ceil(today[at++] * (100 + percent) / 100);
-    }
-  }
-}
-
 // Tunes 60 roads, and checks how many get a new plan, and the average delay of the plans to use.
 void test_tight_limits(int percent, int fewest_adopted, double most_delay) {
-  const int road_count = 60;
-  int adopted = 0;
-  double delay = 0;
-  for (int64_t seed = 1; seed <= road_count; seed++) {
+  auto [adopted, delay] = tally_of(in_parallel(60, [=](int64_t seed) {
     Road road = random_road(5, seed);
     tighten_limits(road, percent);
-    Outcome outcome = tune_watched(road, defaults().with_first_seed(1000 * seed));
-    bool is_adopted = outcome.verdict == Verdict::adopted;
-    adopted += is_adopted;
-    delay += (is_adopted ? outcome.overall.challenger : outcome.overall.existing) / road_count;
-  }
+    return tune_watched(road, defaults().with_first_seed(1000 * seed));
+  }));
 
   std::printf("Limits %d%% above today: %d adopted, %.2f s of delay\n", percent, adopted, delay);
   CHECK(adopted >= fewest_adopted && delay <= most_delay);
@@ -215,21 +158,14 @@ CycleComparison compare_cycles(int64_t seed) {
   }
 
   Outcome tuned = tune_watched(road, options.with_usual_cycles());
-  return {delay_when_fixed(road), best_of_five, overall_delay(road, tuned.plan),
-          tuned.verdict == Verdict::adopted};
+  return {delay_when_fixed(road), best_of_five, overall_delay(road, tuned.plan), is_adopted(tuned)};
 }
 
 void test_tuned_cycles() {
   const int road_count = 20;
-  std::vector<std::future<CycleComparison>> comparisons;
-  for (int64_t seed = 1; seed <= road_count; seed++) {
-    comparisons.push_back(std::async(std::launch::async, compare_cycles, seed));
-  }
-
   double fixed = 0, best_of_five = 0, tuned = 0;
   int adopted = 0;
-  for (auto &pending : comparisons) {
-    CycleComparison road = pending.get();
+  for (const auto &road : in_parallel(road_count, compare_cycles)) {
     fixed += road.fixed / road_count;
     best_of_five += road.best_of_five / road_count;
     tuned += road.tuned / road_count;
@@ -252,12 +188,12 @@ void test_capped_demo_road() {
 void test_tight_cap() {
   const int road_count = 10;
   auto options = defaults().with_confirmation_seeds(30).with_usual_cycles().with_max_red(60);
-  double delay = 0;
-  for (int64_t seed = 1; seed <= road_count; seed++) {
-    Outcome outcome = tune_watched(random_road(6, seed), options.with_first_seed(1000 * seed));
-    delay += outcome.overall.challenger / road_count;
-  }
+  auto outcomes = in_parallel(road_count, [=](int64_t seed) {
+    return tune_watched(random_road(6, seed), options.with_first_seed(1000 * seed));
+  });
 
+  double delay = 0;
+  for (const auto &outcome : outcomes) delay += outcome.overall.challenger / road_count;
   std::printf("Reds of at most 60 s: %.2f s of delay\n", delay);
   CHECK(delay < 16);
 }
@@ -337,11 +273,10 @@ int main() {
     return 0;
   }
 
-  // These are the slowest, so they run beside the rest.
-  std::thread tight[] = {std::thread(test_tight_limits, 3, 50, 18.0),
-                         std::thread(test_tight_limits, 10, 55, 16.0),
-                         std::thread(test_tight_limits, 20, 58, 14.0), std::thread(test_tight_cap)};
-
+  test_tight_limits(3, 50, 18.0);
+  test_tight_limits(10, 55, 16.0);
+  test_tight_limits(20, 58, 14.0);
+  test_tight_cap();
   test_demo_road_is_pinned();
   test_capped_demo_road();
   for (int64_t seed = 1; seed <= 10; seed++) test_road(random_road(5, seed), 200);
@@ -351,5 +286,4 @@ int main() {
     test_extremes(5'000, 30, tunes_cycle);
     test_extremes(4, 1'000'000, tunes_cycle);
   }
-  for (auto &thread : tight) thread.join();
 }
