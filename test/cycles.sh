@@ -3,4 +3,4 @@
 out=dist/cycles
 . hosts/cpp/run.sh
 
-run road_test -O2 -DCOMPARES_CYCLES=true
+run cycle_test -O2

@@ -3,4 +3,4 @@
 out=dist/roads
 . hosts/cpp/run.sh
 
-run road_test -O2 -DCOMPARES_CYCLES=false
+run road_test -O2

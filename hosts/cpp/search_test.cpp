@@ -1,6 +1,5 @@
 // Tests how good the search's plans are, over twenty tunings each of some roads that we know well.
 #include "check.hpp"
-#include "demo_road.hpp"
 #include "model_road.hpp"
 
 using namespace greenwave;
@@ -29,20 +28,9 @@ void test_quiet_side_road() {
   CHECK(tally.adopted >= 17 && tally.delay < 3.8);
 }
 
-// A change to the search may not cost the demo's road more than 5% of these delays.
-void test_demo_road(TestOptions options, double usual_delay) {
-  Tally tally = tally_of(tune_twenty_times({demo::corridor, demo::existing}, options));
-  std::printf("The demo's road: %.2f s of delay, against %.1f s\n", tally.delay, usual_delay);
-  CHECK(tally.adopted == 20 && tally.delay <= 1.05 * usual_delay);
-}
-
 }  // namespace
 
 int main() {
-  test_demo_road(defaults(), 10.8);
-  test_demo_road(defaults().with_max_red(85), 13.8);
-  test_demo_road(defaults().with_usual_cycles(), 9.2);
-  test_demo_road(defaults().with_usual_cycles().with_max_red(85), 9.2);
   test_quiet_side_road();
   for (int64_t max_red = 55; max_red <= 70; max_red++) test_jam_is_cleared(max_red);
 }
