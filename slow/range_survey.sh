@@ -1,6 +1,5 @@
 #!/bin/sh
-# Prints README.md's figures for a range of cycles against a fixed one. Run it from the package's
-# folder.
+# Prints how often a range of cycles does worse than a fixed one. Run it from the package's folder.
 out=dist/range_survey
 . hosts/cpp/run.sh
 
