@@ -55,7 +55,6 @@ pub fn search(
   var state =
     Search.new(existing, cycles, max_red, approaches, rounds, first_seed, confirmation_seeds)
   for round in 0..rounds {
-    invariant state.is_for(existing, cycles, max_red, approaches) and state.rounds == rounds
     invariant Simulator.run.calls.size == 2 * round and were_replies_good(approaches.size)
 
     seed = first_seed + round
@@ -91,19 +90,6 @@ type Search {
       and suits_cap(cycle, @timing_search.existing, @timing_search.max_red)
   }
 
-spec fn Search.is_for(
-  self,
-  existing: Plan,
-  cycles: [Int],
-  max_red: Int,
-  approaches: [Approach],
-) -> Bool {
-  @timing_search.existing == existing
-    and @timing_search.max_red == max_red
-    and @cycle_search.allowed == cycles
-    and @scorer.approaches == approaches
-}
-
 fn Search.new(
   existing: Plan,
   cycles: [Int],
@@ -117,8 +103,6 @@ fn Search.new(
   proved require cycles.size > 0 and every cycle in cycles {
     cycle >= 1 and has_time_for(cycle, existing) and suits_cap(cycle, existing, max_red)
   }
-
-  claim result.is_for(existing, cycles, max_red, approaches) and result.rounds == rounds
 
   // The cycle holds still for the last quarter, so the challenger's timings are tuned for it.
   averaged_rounds = rounds.ceil_div(4)

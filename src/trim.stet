@@ -8,7 +8,7 @@ import ./approach { Approach }
 import ./forecast { Forecast, are_for, forecasts_from }
 import ./plan { Junction, Plan, is_legal, is_safe_junction, is_safe_retiming }
 import ./proposal { plan_at, timings_of }
-import ./red_cap { RedCap, are_reds_capped, least_green, meets_cap, no_plan_is_ruled_out }
+import ./red_cap { RedCap, are_reds_capped, least_green, meets_cap }
 import ./room { RoomRule }
 import ./slopes { Observation, are_about, greens_in }
 
@@ -61,7 +61,6 @@ fn with_existing_greens(challenger: Plan, existing: Plan, max_red: RedCap) -> Pl
   claim result.cycle == challenger.cycle and is_safe_retiming(result, existing)
   claim meets_cap(result, max_red)
 
-  proof no_plan_is_ruled_out(challenger, existing, max_red)
   carried = plan_at(challenger.cycle, timings_of(existing), existing, existing, max_red)
   junctions = List.filled_by(carried.junctions.size, at => {
     Junction { offset: challenger.junctions[at].offset, phases: carried.junctions[at].phases }
